@@ -1,0 +1,24 @@
+# Notes
+
+## Open questions for the owner
+SPEC.md is silent on these. Each says what the program does for now.
+
+- **How does the office round?** The copayment and the reductions are added exactly, and the total
+  is rounded once, to the nearest cent, with half a cent going up. Rounding each rule by itself
+  would make many one-cent cliffs, wherever two rules ticked up together.
+- **Does anything but childcare count?** No. Money left is earnings less what the family pays for
+  care, and the rules test those same earnings. Taxes, other benefits and other income are left out.
+- **Can a copayment be more than the price of care?** No. The family would leave the program and
+  pay the price, so that's the most that it's charged.
+- **Is matching the earlier best enough to end a range?** Yes. A raise that leaves a family with
+  exactly what it had isn't a loss.
+
+## Rules that must always hold
+1. A bracket or a cutoff takes effect at its exact cent, on the side that its rule gives.
+2. A family never pays more than its care costs, and never less than nothing.
+3. Earnings are shaded if, and only if, the family would keep more by earning less.
+4. A shaded range ends at the first cent where the family regains its earlier best. If that isn't
+   on the chart, the range is marked as running off it.
+5. A jump is never drawn as a slope. Its closed dot is what the family really keeps at that amount,
+   and its open dot is the other side.
+6. A mistake in the rules is refused, with its line. It's never guessed at or skipped.
