@@ -1,0 +1,73 @@
+// The rules of a fee schedule, and what they leave a household at any level of earnings.
+import ./money { Cents, Rate, whole }
+
+// Whether a rule already applies at its own amount (from), or only from the next cent (over).
+pub type Side = from | over
+pub data Threshold { side: Side, amount: Cents }
+
+// A copayment is the sum of these four parts.
+pub data Copay { flat: Cents = 0, per_child: Cents = 0, of_income: Rate = 0, of_price: Rate = 0 }
+
+pub type Charge = copay(Copay) | cutoff
+
+// An income bracket, or the cutoff. It lasts until the next tier starts.
+pub data Tier { start: Threshold, charge: Charge }
+
+// The subsidy shrinks by `rate` of the income that's over `start`, and up to `end` if there is one.
+pub data Reduction { rate: Rate, start: Cents, end: Cents? = none }
+  where if end is some(last) { start < last }
+
+// Every level of earnings is in exactly one tier.
+pub data Rules { tiers: List<Tier>, reductions: List<Reduction> = [] }
+  where tiers.size > 0 and tiers[0].start.first_cent() == 0,
+    every i in 1..tiers.size {
+      tiers[i - 1].start.first_cent() < tiers[i].start.first_cent()
+    }
+
+pub type Count = Int where it >= 1
+
+// `price` is what the care of all its children costs with no subsidy.
+pub data Household { name: Text, people: Count, children: Count, price: Cents }
+
+// One household under one schedule's rules.
+pub data Budget { household: Household, rules: Rules }
+
+// The lowest earnings at which the rule applies.
+pub fn Threshold.first_cent(self) -> Int {
+  match @side {
+    :from => @amount
+    :over => @amount + 1
+  }
+}
+
+// Returns the position of the tier that these earnings are in.
+pub fn Rules.tier_at(self, earnings: Cents) -> Size {
+  after = @tiers.partition_point(tier => tier.start.first_cent() <= earnings)
+  after - 1
+}
+
+// The income that the rate is taken of.
+fn Reduction.counted(self, earnings: Cents) -> Int {
+  max(min(earnings, @end else earnings) - @start, 0)
+}
+
+// What a tier's rules add up to, in millionths of a cent. It may be more than the price of care.
+fn Budget.exact_charge(self, tier: Size, earnings: Cents) -> i128 {
+  price = i128(@household.price)
+  :copay(copay) = @rules.tiers[tier].charge else return price * whole
+
+  fixed =
+    (copay.flat + i128(copay.per_child) * @household.children) * whole + price * copay.of_price
+  reduced = @rules.reductions.sum(reduction => i128(reduction.rate) * reduction.counted(earnings))
+  fixed + i128(copay.of_income) * earnings + reduced
+}
+
+// What the household would keep if this tier applied. The payment is rounded just once, so that
+// rounding alone can't make a cliff.
+pub fn Budget.kept_in(self, tier: Size, earnings: Cents) -> Int {
+  rounded = (@exact_charge(tier, earnings) + whole / 2) / whole
+  earnings - Int(min(rounded, i128(@household.price)))
+}
+
+// The money that's left after childcare. It's negative if care costs more than the household earns.
+pub fn Budget.kept(self, earnings: Cents) -> Int { @kept_in(@rules.tier_at(earnings), earnings) }

@@ -1,0 +1,101 @@
+// Budgets for the tests, and a slow model of what they leave a household.
+import ./fees { Budget, Copay, Household, Reduction, Rules, Side, Threshold, Tier }
+import ./money { Cents, Rate }
+
+pub fn percent(n: Int) -> Rate { n * 10_000 }
+
+pub fn bracket(side: Side, amount: Cents, take copay: Copay) -> Tier {
+  Tier { start: Threshold { side, amount }, charge: :copay(copay) }
+}
+
+pub fn flat(side: Side, amount: Cents, copay: Cents) -> Tier {
+  bracket(side, amount, Copay { flat: copay })
+}
+
+pub fn cutoff(side: Side, amount: Cents) -> Tier {
+  Tier { start: Threshold { side, amount }, charge: :cutoff }
+}
+
+// A household of three, with two children in care.
+pub fn budget_of(price: Cents, tiers: [Tier], reductions: [Reduction] = []) -> Budget {
+  Budget {
+    household: Household { name: "Sample", people: 3, children: 2, price },
+    rules: Rules { tiers, reductions },
+  }
+}
+
+// Generated budgets use a few dollars, so that rules often meet and every cent can be tried.
+pub type Few = Int where 0 <= it <= 40
+pub type SmallRate = Int where 0 <= it <= 1_500_000
+pub type SmallPrice = Int where 0 <= it <= 200
+pub type Earnings = Int where 0 <= it <= 300
+
+pub data DrawnCopay { flat: Few, per_child: Few, of_income: SmallRate?, of_price: SmallRate? }
+pub data DrawnBracket { gap: Few, side: Side, copay: DrawnCopay }
+pub data DrawnReduction { rate: SmallRate, start: Earnings, length: Few? }
+
+pub data Drawn {
+  price: SmallPrice,
+  first: DrawnCopay,
+  brackets: List<DrawnBracket>,
+  reductions: List<DrawnReduction>,
+  cutoff: (Few, Side)?,
+}
+
+fn DrawnCopay.copay(self) -> Copay {
+  Copay {
+    flat: @flat,
+    per_child: @per_child,
+    of_income: @of_income else 0,
+    of_price: @of_price else 0,
+  }
+}
+
+// A threshold whose first cent is `gap` cents past the earliest that could follow these tiers.
+fn next_threshold(tiers: [Tier], gap: Few, side: Side) -> Threshold {
+  previous = tiers[tiers.size - 1].start.first_cent()
+  Threshold { side, amount: previous + gap + if side == :from { 1 } else { 0 } }
+}
+
+pub fn Drawn.budget(self) -> Budget {
+  var tiers: List<Tier> = [bracket(:from, 0, @first.copay())]
+  for each in @brackets {
+    start = next_threshold(tiers, each.gap, each.side)
+    tiers.push(Tier { start, charge: :copay(each.copay.copay()) })
+  }
+
+  if @cutoff is some((gap, side)) {
+    tiers.push(Tier { start: next_threshold(tiers, gap, side), charge: :cutoff })
+  }
+
+  reductions = @reductions.map(each => Reduction {
+    rate: each.rate,
+    start: each.start,
+    end: each.length.map(length => each.start + length + 1),
+  })
+
+  budget_of(@price, tiers, reductions)
+}
+
+// Follows the rules as a caseworker would, and calls none of the program's code.
+pub fn model_kept(budget: Budget, earnings: Int) -> Int {
+  price = budget.household.price
+  var millionths = 0
+  for tier in budget.rules.tiers {
+    amount = tier.start.amount
+    if earnings < amount or (earnings == amount and tier.start.side == :over) { continue }
+    :copay(copay) = tier.charge else return earnings - price
+    millionths = (copay.flat + copay.per_child * budget.household.children) * 1_000_000
+    millionths += copay.of_income * earnings + copay.of_price * price
+  }
+
+  for reduction in budget.rules.reductions {
+    if earnings > reduction.start { millionths += reduction.rate * (earnings - reduction.start) }
+    if reduction.end is some(end) and earnings > end {
+      millionths -= reduction.rate * (earnings - end)
+    }
+  }
+
+  cents = millionths / 1_000_000 + if millionths % 1_000_000 >= 500_000 { 1 } else { 0 }
+  if cents > price { earnings - price } else { earnings - cents }
+}
