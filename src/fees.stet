@@ -71,3 +71,35 @@ pub fn Budget.kept_in(self, tier: Size, earnings: Cents) -> Int {
 
 // The money that's left after childcare. It's negative if care costs more than the household earns.
 pub fn Budget.kept(self, earnings: Cents) -> Int { @kept_in(@rules.tier_at(earnings), earnings) }
+
+// How fast the exact charge grows just above these earnings, in millionths of a cent for each cent.
+fn Budget.rate_above(self, tier: Size, earnings: Cents) -> i128 {
+  :copay(copay) = @rules.tiers[tier].charge else return 0
+  copay.of_income + @rules.reductions.sum(reduction => i128(reduction.rate_above(earnings)))
+}
+
+fn Reduction.rate_above(self, earnings: Cents) -> Rate {
+  is_growing = @start <= earnings and not (@end is some(end) and end <= earnings)
+  if is_growing { @rate } else { 0 }
+}
+
+// A stretch is a range of earnings with one tier and one rate, so that the line is straight there
+// but for rounding. Returns the last cent of the one that begins at `first`, or at most `limit`.
+pub fn Budget.stretch_end(self, first: Cents, limit: Cents) -> Cents {
+  require first <= limit
+
+  tier = @rules.tier_at(first)
+  var last = limit
+  if @rules.tiers.get(tier + 1) is some(next) { last = min(last, next.start.first_cent() - 1) }
+  for reduction in @rules.reductions {
+    if first < reduction.start { last = min(last, reduction.start) }
+    if reduction.end is some(end) and first < end { last = min(last, end) }
+  }
+
+  // The line also bends where the charge reaches the price of care.
+  subsidy = i128(@household.price) * whole - @exact_charge(tier, first)
+  rate = @rate_above(tier, first)
+  if subsidy > 0 and rate > 0 { last = Int(min(i128(last), first + subsidy / rate)) }
+
+  last
+}
