@@ -32,6 +32,53 @@ pub data Household { name: Text, people: Count, children: Count, price: Cents }
 // One household under one schedule's rules.
 pub data Budget { household: Household, rules: Rules }
 
+// The spec functions below say what the rules mean. The code has to give the same answers.
+
+spec fn has_reached(earnings: Int, threshold: Threshold) -> Bool {
+  earnings > threshold.amount or (earnings == threshold.amount and threshold.side == :from)
+}
+
+// The last tier whose threshold these earnings have reached.
+pub spec fn tier_of(tiers: [Tier], earnings: Int) -> Int {
+  claim 0 <= result < max(tiers.size, 1)
+  claim result == 0 or has_reached(earnings, tiers[result].start)
+  claim every i in result + 1..tiers.size { not has_reached(earnings, tiers[i].start) }
+
+  if tiers.size <= 1 { return 0 }
+  last = tiers.size - 1
+  if has_reached(earnings, tiers[last].start) { last } else { tier_of(tiers[..last], earnings) }
+}
+
+spec fn reduced_by(reduction: Reduction, earnings: Int) -> Int {
+  if earnings <= reduction.start { return 0 }
+  if reduction.end is some(end) and earnings > end {
+    return reduction.rate * (end - reduction.start)
+  }
+
+  reduction.rate * (earnings - reduction.start)
+}
+
+// In millionths of a cent.
+spec fn owed(budget: Budget, charge: Charge, earnings: Int) -> Int {
+  household = budget.household
+  :copay(copay) = charge else return household.price * 1_000_000
+  copay.flat * 1_000_000
+    + copay.per_child * household.children * 1_000_000
+    + copay.of_price * household.price
+    + copay.of_income * earnings
+    + budget.rules.reductions.sum(reduction => reduced_by(reduction, earnings))
+}
+
+pub spec fn left_under(budget: Budget, charge: Charge, earnings: Int) -> Int {
+  earnings - min((owed(budget, charge, earnings) + 500_000) / 1_000_000, budget.household.price)
+}
+
+// The money that's left after childcare.
+pub spec fn money_left(budget: Budget, earnings: Int) -> Int {
+  tiers = budget.rules.tiers
+  left_under(budget, tiers[tier_of(tiers, earnings)].charge, earnings)
+}
+
 // The lowest earnings at which the rule applies.
 pub fn Threshold.first_cent(self) -> Int {
   match @side {
@@ -42,6 +89,8 @@ pub fn Threshold.first_cent(self) -> Int {
 
 // Returns the position of the tier that these earnings are in.
 pub fn Rules.tier_at(self, earnings: Cents) -> Size {
+  claim result == tier_of(@tiers, earnings)
+
   after = @tiers.partition_point(tier => tier.start.first_cent() <= earnings)
   after - 1
 }
@@ -53,6 +102,9 @@ fn Reduction.counted(self, earnings: Cents) -> Int {
 
 // What a tier's rules add up to, in millionths of a cent. It may be more than the price of care.
 fn Budget.exact_charge(self, tier: Size, earnings: Cents) -> i128 {
+  require tier < @rules.tiers.size
+  claim result == owed(self, @rules.tiers[tier].charge, earnings) and result >= 0
+
   price = i128(@household.price)
   :copay(copay) = @rules.tiers[tier].charge else return price * whole
 
@@ -65,12 +117,22 @@ fn Budget.exact_charge(self, tier: Size, earnings: Cents) -> i128 {
 // What the household would keep if this tier applied. The payment is rounded just once, so that
 // rounding alone can't make a cliff.
 pub fn Budget.kept_in(self, tier: Size, earnings: Cents) -> Int {
+  require tier < @rules.tiers.size
+  claim result == left_under(self, @rules.tiers[tier].charge, earnings)
+
   rounded = (@exact_charge(tier, earnings) + whole / 2) / whole
   earnings - Int(min(rounded, i128(@household.price)))
 }
 
 // The money that's left after childcare. It's negative if care costs more than the household earns.
-pub fn Budget.kept(self, earnings: Cents) -> Int { @kept_in(@rules.tier_at(earnings), earnings) }
+pub fn Budget.kept(self, earnings: Cents) -> Int {
+  claim result == money_left(self, earnings)
+
+  // Nobody pays more than their care costs, or less than nothing.
+  claim earnings - @household.price <= result <= earnings
+
+  @kept_in(@rules.tier_at(earnings), earnings)
+}
 
 // How fast the exact charge grows just above these earnings, in millionths of a cent for each cent.
 fn Budget.rate_above(self, tier: Size, earnings: Cents) -> i128 {
