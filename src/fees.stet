@@ -1,6 +1,8 @@
 // The rules of a fee schedule, and what they leave a household at any level of earnings.
 import ./money { Cents, Rate, whole }
 
+part proofs/fees
+
 // Whether a rule already applies at its own amount (from), or only from the next cent (over).
 pub type Side = from | over
 pub data Threshold { side: Side, amount: Cents }
@@ -79,6 +81,18 @@ pub spec fn money_left(budget: Budget, earnings: Int) -> Int {
   left_under(budget, tiers[tier_of(tiers, earnings)].charge, earnings)
 }
 
+pub spec fn never_falls(budget: Budget, first: Int, last: Int) -> Bool {
+  every low in first..=last {
+    every high in low..=last { money_left(budget, low) <= money_left(budget, high) }
+  }
+}
+
+pub spec fn never_rises(budget: Budget, first: Int, last: Int) -> Bool {
+  every low in first..=last {
+    every high in low..=last { money_left(budget, low) >= money_left(budget, high) }
+  }
+}
+
 // The lowest earnings at which the rule applies.
 pub fn Threshold.first_cent(self) -> Int {
   match @side {
@@ -136,6 +150,9 @@ pub fn Budget.kept(self, earnings: Cents) -> Int {
 
 // How fast the exact charge grows just above these earnings, in millionths of a cent for each cent.
 fn Budget.rate_above(self, tier: Size, earnings: Cents) -> i128 {
+  require tier < @rules.tiers.size
+  claim result == slope(self, @rules.tiers[tier].charge, earnings)
+
   :copay(copay) = @rules.tiers[tier].charge else return 0
   copay.of_income + @rules.reductions.sum(reduction => i128(reduction.rate_above(earnings)))
 }
@@ -149,11 +166,17 @@ fn Reduction.rate_above(self, earnings: Cents) -> Rate {
 // but for rounding. Returns the last cent of the one that begins at `first`, or at most `limit`.
 pub fn Budget.stretch_end(self, first: Cents, limit: Cents) -> Cents {
   require first <= limit
+  claim first <= result <= limit
+  claim never_falls(self, first, result) or never_rises(self, first, result)
 
   tier = @rules.tier_at(first)
   var last = limit
   if @rules.tiers.get(tier + 1) is some(next) { last = min(last, next.start.first_cent() - 1) }
-  for reduction in @rules.reductions {
+  spec tier_end = last
+  for at, reduction in @rules.reductions {
+    invariant first <= last <= tier_end
+    invariant every done in @rules.reductions[..at] { has_no_bend(done, first, last) }
+
     if first < reduction.start { last = min(last, reduction.start) }
     if reduction.end is some(end) and first < end { last = min(last, end) }
   }
@@ -163,5 +186,7 @@ pub fn Budget.stretch_end(self, first: Cents, limit: Cents) -> Cents {
   rate = @rate_above(tier, first)
   if subsidy > 0 and rate > 0 { last = Int(min(i128(last), first + subsidy / rate)) }
 
+  proof stays_in_tier(@rules, first, last)
+  proof stretch_is_steady(self, @rules.tiers[tier].charge, first, last)
   last
 }

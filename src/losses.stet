@@ -2,7 +2,7 @@
 //
 // Within a stretch, what's kept only rises or only falls. So each search looks at the ends of the
 // stretches, and bisects the one that holds its answer.
-import ./fees { Budget }
+import ./fees { Budget, money_left, never_falls, never_rises }
 import ./money { Cents }
 
 pub data Loss {
@@ -18,10 +18,46 @@ pub fn Loss.regained_at(self) -> Int? {
   if @runs_off { none } else { @last + 1 }
 }
 
+// All of the range leaves less than its best, which no lower earnings beat. It ends on the cent
+// before that best is regained, or else it's marked as running off at the limit.
+spec fn is_exact(loss: Loss, budget: Budget, limit: Int) -> Bool {
+  0 < loss.first <= loss.lowest_at <= loss.last <= limit
+    and loss.best == money_left(budget, loss.first - 1)
+    and every lower in 0..loss.first { money_left(budget, lower) <= loss.best }
+    and every earnings in loss.first..=loss.last {
+      money_left(budget, loss.lowest_at) <= money_left(budget, earnings) < loss.best
+    }
+    and loss.runs_off == (loss.last == limit)
+    and (loss.runs_off or money_left(budget, loss.last + 1) >= loss.best)
+}
+
+spec fn is_shaded(found: [Loss], earnings: Int) -> Bool {
+  any loss in found { loss.first <= earnings <= loss.last }
+}
+
+spec fn beats_all_lower(budget: Budget, earnings: Int) -> Bool {
+  every lower in 0..earnings { money_left(budget, lower) <= money_left(budget, earnings) }
+}
+
 // Returns the ranges between no earnings and `limit`, in order.
 pub fn find(budget: Budget, limit: Cents) -> List<Loss> {
+  claim every loss in result { is_exact(loss, budget, limit) }
+  claim every i in 1..result.size { result[i - 1].last < result[i].first }
+
+  // No raise costs a household money without a warning.
+  claim every earnings in 0..=limit {
+    is_shaded(result, earnings) or beats_all_lower(budget, earnings)
+  }
+
   var found = List<Loss>(), best_at: Cents = 0
   loop {
+    invariant best_at <= limit and beats_all_lower(budget, best_at)
+    invariant every loss in found { is_exact(loss, budget, limit) and loss.last < best_at }
+    invariant every i in 1..found.size { found[i - 1].last < found[i].first }
+    invariant every earnings in 0..=best_at {
+      is_shaded(found, earnings) or beats_all_lower(budget, earnings)
+    }
+
     first = first_drop(budget, best_at, limit) else return found
     best = budget.kept(first - 1)
     regained = first_reaching(budget, best, first, limit)
@@ -35,9 +71,17 @@ pub fn find(budget: Budget, limit: Cents) -> List<Loss> {
 // Returns the first earnings above `start` that leave less than the cent before them does.
 fn first_drop(budget: Budget, start: Cents, limit: Cents) -> Cents? {
   require start <= limit
+  claim match result {
+    some(drop) => start < drop <= limit
+      and never_falls(budget, start, drop - 1)
+      and money_left(budget, drop) < money_left(budget, drop - 1)
+    none => never_falls(budget, start, limit)
+  }
 
   var first = start
   loop {
+    invariant start <= first <= limit and never_falls(budget, start, first)
+
     last = budget.stretch_end(first, limit)
     level = budget.kept(first)
     if budget.kept(last) < level { return crossing(budget, level, first, last) }
@@ -50,9 +94,16 @@ fn first_drop(budget: Budget, start: Cents, limit: Cents) -> Cents? {
 // Returns the first earnings from `start` on that leave at least `level`.
 fn first_reaching(budget: Budget, level: Int, start: Cents, limit: Cents) -> Cents? {
   require start <= limit
+  claim if result is some(at) { start <= at <= limit and money_left(budget, at) >= level }
+  claim every earnings in start..=limit {
+    (result is some(at) and at <= earnings) or money_left(budget, earnings) < level
+  }
 
   var first = start
   loop {
+    invariant start <= first <= limit
+    invariant every earnings in start..first { money_left(budget, earnings) < level }
+
     if budget.kept(first) >= level { return first }
     last = budget.stretch_end(first, limit)
     if budget.kept(last) >= level { return crossing(budget, level, first, last) }
@@ -64,9 +115,19 @@ fn first_reaching(budget: Budget, level: Int, start: Cents, limit: Cents) -> Cen
 // What's kept is below `level` at just one of `first` and `last`. Returns the cent where that
 // changes.
 fn crossing(budget: Budget, level: Int, first: Cents, last: Cents) -> Cents {
+  proved require first < last
+  proved require (money_left(budget, first) < level) != (money_left(budget, last) < level)
+  claim first < result <= last
+  claim (money_left(budget, result - 1) < level) == (money_left(budget, first) < level)
+  claim (money_left(budget, result) < level) == (money_left(budget, last) < level)
+
   starts_below = budget.kept(first) < level
   var before = first, after = last
   while after - before > 1 {
+    invariant first <= before < after <= last
+    invariant (money_left(budget, before) < level) == starts_below
+    invariant (money_left(budget, after) < level) != starts_below
+
     middle = before + (after - before) / 2
     if (budget.kept(middle) < level) == starts_below { before = middle } else { after = middle }
   }
@@ -77,9 +138,18 @@ fn crossing(budget: Budget, level: Int, first: Cents, last: Cents) -> Cents {
 // Returns earnings from `start` to `limit` that leave the least.
 fn lowest_between(budget: Budget, start: Cents, limit: Cents) -> Cents {
   require start <= limit
+  claim start <= result <= limit
+  claim every earnings in start..=limit {
+    money_left(budget, result) <= money_left(budget, earnings)
+  }
 
   var lowest_at = start, first = start
   loop {
+    invariant start <= lowest_at <= first <= limit
+    invariant every earnings in start..first {
+      money_left(budget, lowest_at) <= money_left(budget, earnings)
+    }
+
     last = budget.stretch_end(first, limit)
     if budget.kept(first) < budget.kept(lowest_at) { lowest_at = first }
     if budget.kept(last) < budget.kept(lowest_at) { lowest_at = last }

@@ -1,0 +1,104 @@
+// Why what's kept only rises, or only falls, along a stretch.
+part of fees
+
+spec fn has_no_bend(reduction: Reduction, first: Int, last: Int) -> Bool {
+  not (first < reduction.start < last) and not (reduction.end is some(end) and first < end < last)
+}
+
+spec fn reduction_slope(reduction: Reduction, earnings: Int) -> Int {
+  has_ended = reduction.end is some(end) and end <= earnings
+  if earnings < reduction.start or has_ended { 0 } else { reduction.rate }
+}
+
+spec fn slope(budget: Budget, charge: Charge, earnings: Int) -> Int {
+  :copay(copay) = charge else return 0
+  copay.of_income + budget.rules.reductions.sum(reduction => reduction_slope(reduction, earnings))
+}
+
+proof fn stays_in_tier(rules: Rules, first: Int, last: Int) {
+  require 0 <= first <= last
+  require if rules.tiers.get(tier_of(rules.tiers, first) + 1) is some(next) {
+    not has_reached(last, next.start)
+  }
+
+  claim every earnings in first..=last {
+    tier_of(rules.tiers, earnings) == tier_of(rules.tiers, first)
+  }
+}
+
+proof fn reductions_are_straight(reductions: [Reduction], first: Int, earnings: Int) {
+  require first <= earnings
+  require every reduction in reductions { has_no_bend(reduction, first, earnings) }
+  claim reductions.sum(reduction => reduced_by(reduction, earnings))
+    == reductions.sum(reduction => reduced_by(reduction, first))
+      + reductions.sum(reduction => reduction_slope(reduction, first)) * (earnings - first)
+
+  if reductions.size > 0 {
+    reductions_are_straight(reductions[..reductions.size - 1], first, earnings)
+  }
+}
+
+proof fn charge_is_straight(budget: Budget, charge: Charge, first: Int, earnings: Int) {
+  require first <= earnings
+  require every reduction in budget.rules.reductions { has_no_bend(reduction, first, earnings) }
+  claim owed(budget, charge, earnings)
+    == owed(budget, charge, first) + slope(budget, charge, first) * (earnings - first)
+
+  reductions_are_straight(budget.rules.reductions, first, earnings)
+}
+
+// The payment keeps up with a raise just when the rate is 100% or more, and the price isn't
+// reached.
+spec fn is_falling(budget: Budget, charge: Charge, first: Int) -> Bool {
+  owed(budget, charge, first) < budget.household.price * 1_000_000
+    and slope(budget, charge, first) > 1_000_000
+}
+
+// The charge is over the price of care all along the stretch, or else nowhere on it.
+spec fn keeps_to_one_side(budget: Budget, charge: Charge, first: Int, last: Int) -> Bool {
+  subsidy = budget.household.price * 1_000_000 - owed(budget, charge, first)
+  subsidy <= 0 or slope(budget, charge, first) * (last - first) <= subsidy
+}
+
+proof fn compare_two(budget: Budget, charge: Charge, first: Int, last: Int, low: Int, high: Int) {
+  require 0 <= first <= low <= high <= last
+  require every reduction in budget.rules.reductions { has_no_bend(reduction, first, last) }
+  require keeps_to_one_side(budget, charge, first, last)
+  claim if is_falling(budget, charge, first) {
+    left_under(budget, charge, low) >= left_under(budget, charge, high)
+  } else {
+    left_under(budget, charge, low) <= left_under(budget, charge, high)
+  }
+
+  charge_is_straight(budget, charge, first, low)
+  charge_is_straight(budget, charge, first, high)
+  prove slope(budget, charge, first) >= 0
+  prove owed(budget, charge, first) >= 0
+}
+
+proof fn stretch_is_steady(budget: Budget, charge: Charge, first: Int, last: Int) {
+  require 0 <= first <= last
+  require every earnings in first..=last {
+    budget.rules.tiers[tier_of(budget.rules.tiers, earnings)].charge == charge
+  }
+
+  require every reduction in budget.rules.reductions { has_no_bend(reduction, first, last) }
+  require keeps_to_one_side(budget, charge, first, last)
+  claim if is_falling(budget, charge, first) {
+    never_rises(budget, first, last)
+  } else {
+    never_falls(budget, first, last)
+  }
+
+  prove every low in first..=last {
+    every high in low..=last {
+      if is_falling(budget, charge, first) {
+        money_left(budget, low) >= money_left(budget, high)
+      } else {
+        money_left(budget, low) <= money_left(budget, high)
+      }
+    }
+  } by {
+    compare_two(budget, charge, first, last, low, high)
+  }
+}
