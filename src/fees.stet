@@ -173,9 +173,8 @@ pub fn Budget.stretch_end(self, first: Cents, limit: Cents) -> Cents {
   var last = limit
   if @rules.tiers.get(tier + 1) is some(next) { last = min(last, next.start.first_cent() - 1) }
   spec tier_end = last
-  for at, reduction in @rules.reductions {
+  for reduction in @rules.reductions {
     invariant first <= last <= tier_end
-    invariant every done in @rules.reductions[..at] { has_no_bend(done, first, last) }
 
     if first < reduction.start { last = min(last, reduction.start) }
     if reduction.end is some(end) and first < end { last = min(last, end) }

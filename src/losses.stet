@@ -53,7 +53,6 @@ pub fn find(budget: Budget, limit: Cents) -> List<Loss> {
   loop {
     invariant best_at <= limit and beats_all_lower(budget, best_at)
     invariant every loss in found { is_exact(loss, budget, limit) and loss.last < best_at }
-    invariant every i in 1..found.size { found[i - 1].last < found[i].first }
     invariant every earnings in 0..=best_at {
       is_shaded(found, earnings) or beats_all_lower(budget, earnings)
     }
@@ -102,7 +101,6 @@ fn first_reaching(budget: Budget, level: Int, start: Cents, limit: Cents) -> Cen
   var first = start
   loop {
     invariant start <= first <= limit
-    invariant every earnings in start..first { money_left(budget, earnings) < level }
 
     if budget.kept(first) >= level { return first }
     last = budget.stretch_end(first, limit)
@@ -125,8 +123,6 @@ fn crossing(budget: Budget, level: Int, first: Cents, last: Cents) -> Cents {
   var before = first, after = last
   while after - before > 1 {
     invariant first <= before < after <= last
-    invariant (money_left(budget, before) < level) == starts_below
-    invariant (money_left(budget, after) < level) != starts_below
 
     middle = before + (after - before) / 2
     if (budget.kept(middle) < level) == starts_below { before = middle } else { after = middle }

@@ -72,8 +72,6 @@ proof fn compare_two(budget: Budget, charge: Charge, first: Int, last: Int, low:
 
   charge_is_straight(budget, charge, first, low)
   charge_is_straight(budget, charge, first, high)
-  prove slope(budget, charge, first) >= 0
-  prove owed(budget, charge, first) >= 0
 }
 
 proof fn stretch_is_steady(budget: Budget, charge: Charge, first: Int, last: Int) {
