@@ -1,0 +1,78 @@
+import ./fees { Copay }
+import ./samples { Drawn, Earnings, bracket, budget_of, cutoff, flat, model_kept, percent }
+
+const chart = Span { first: 0, last: 6000_00 }
+
+// Each jump's amount, its closed dot and its open dot.
+fn dots(line: Line) -> List<(Int, Int, Int)> {
+  line.jumps.map(jump => (Int(jump.tier.start.amount), jump.closed(), jump.open()))
+}
+
+test "the closed dot is on the side that the rule gives" {
+  over = budget_of(900_00, [flat(:from, 0, 100_00), cutoff(:over, 3000_00)])
+  expect dots(Line(over, chart)) == [(3000_00, 2900_00, 2100_00)]
+
+  from = budget_of(900_00, [flat(:from, 0, 100_00), cutoff(:from, 3000_00)])
+  expect dots(Line(from, chart)) == [(3000_00, 2100_00, 2900_00)]
+}
+
+test "a bracket of one cent has a closed dot between two open ones" {
+  tiers = [flat(:from, 0, 0), flat(:from, 3000_00, 100_00), cutoff(:over, 3000_00)]
+  expect dots(Line(budget_of(900_00, tiers), chart))
+    == [(3000_00, 2900_00, 3000_00), (3000_00, 2900_00, 2100_00)]
+}
+
+test "tiers that meet have no dots" {
+  tiers = [
+    flat(:from, 0, 100_00),
+    bracket(:over, 1000_00, Copay { of_income: percent(10) }),
+    cutoff(:over, 5000_00),
+  ]
+  expect Line(budget_of(400_00, tiers), chart).jumps.is_empty()
+}
+
+test "a range that began left of the chart keeps its earlier best" {
+  budget = budget_of(900_00, [flat(:from, 0, 100_00), cutoff(:over, 3000_00)])
+  line = Line(budget, Span { first: 3799_99, last: 6000_00 })
+  expect line.jumps.is_empty()
+  expect line.losses.map(loss => loss.best) == [2900_00]
+  expect Line(budget, Span { first: 3800_00, last: 6000_00 }).losses.is_empty()
+}
+
+// Whether the straight line between two points passes within a cent of this one.
+fn passes_near(left: Point, right: Point, point: Point) -> Bool {
+  width = right.earnings - left.earnings
+  rise = (right.kept - left.kept) * (point.earnings - left.earnings)
+  left.earnings <= point.earnings <= right.earnings
+    and ((point.kept - left.kept) * width - rise).abs() < width
+}
+
+test "the runs pass through what's kept at every cent" (
+  drawn: Drawn,
+  first: Earnings,
+  width: Earnings,
+) {
+  budget = drawn.budget()
+  span = Span { first, last: first + width + 1 }
+  line = Line(budget, span)
+  for earnings in span.first..=span.last {
+    point = Point { earnings, kept: model_kept(budget, earnings) }
+    expect any run in line.runs {
+      run.points.has(point)
+        or any i in 1..run.points.size { passes_near(run.points[i - 1], run.points[i], point) }
+    }
+  }
+}
+
+test "each break between runs is a jump" (drawn: Drawn, first: Earnings, width: Earnings) {
+  line = Line(drawn.budget(), Span { first, last: first + width + 1 })
+  var breaks = List<(Cents, Int, Int)>()
+  for i in 1..line.runs.size {
+    end = line.runs[i - 1].points.last() else panic("a run has a point")
+    start = line.runs[i].points[0]
+    expect end.earnings == start.earnings
+    if end != start { breaks.push((end.earnings, end.kept, start.kept)) }
+  }
+
+  expect breaks == line.jumps.map(jump => (jump.tier.start.amount, jump.before, jump.after))
+}
