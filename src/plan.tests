@@ -1,0 +1,92 @@
+import ./samples { cutoff, flat }
+
+const valid = """
+  chart $0 to $6,000
+  old schedule Current
+    bracket from $0 copay $100
+    cutoff over $3,000
+  new schedule Proposed
+    for 2 people
+      cutoff from $0
+    for 3 to 4 people
+      bracket from $0 copay $50
+  household Ann
+    people 3
+    children 2
+    price $900
+  """
+
+// What's wrong with the valid file once `from` is changed to `to`.
+fn mistake_with(from: Str, to: Str) -> Text {
+  _ = read(valid.replace(from, to)) catch e { return "{e.line_number else 0}: {e.message}" }
+  "accepted"
+}
+
+test "a household gets each schedule's rules for its size" {
+  plan = read(valid)
+  [sample] = plan.samples else panic("there's one household")
+  expect (plan.old_name, plan.new_name, plan.period) == ("Current", "Proposed", :month)
+  expect sample.under_old.household
+    == Household { name: "Ann", people: 3, children: 2, price: 900_00 }
+  expect sample.under_old.rules.tiers == [flat(:from, 0, 100_00), cutoff(:over, 3000_00)]
+  expect sample.under_new.rules.tiers == [flat(:from, 0, 50_00)]
+  expect read(valid.replace("people 3", "people 2")).samples[0].under_new.rules.tiers
+    == [cutoff(:from, 0)]
+  expect mistake_with("people 3", "people 5")
+    == "10: the new schedule has no rules for a household of 5"
+}
+
+test "a file from Windows reads the same" {
+  expect read("\u{feff}" + valid.replace("\n", "\r\n")) == read(valid)
+}
+
+test "tiers have to start at $0 and rise" {
+  expect mistake_with("from $0 copay $100", "over $0 copay $100")
+    == `3: the first bracket has to be "from $0"`
+  expect mistake_with("cutoff over $3,000", "bracket over $5 copay $1\ncutoff from $5.01")
+    == "5: this has to start above the bracket before it, whose first cent is $5.01"
+  expect mistake_with("cutoff over $3,000", "bracket from $5 copay $1\ncutoff over $5")
+    == "accepted"
+  expect mistake_with("over $3,000", "over $3,000\nbracket from $4,000 copay $1")
+    == "5: no bracket or cutoff can follow a cutoff"
+  expect mistake_with("cutoff from $0", "") == "6: this needs a bracket or a cutoff under it"
+}
+
+test "it's never in doubt which rules a size gets" {
+  expect mistake_with("for 3 to 4", "for 2 to 4")
+    == `8: an earlier "for" line already covers one of these sizes`
+  expect mistake_with("for 2 people", "")
+    == `7: this schedule has "for" lines, so each rule has to be under one`
+}
+
+test "a line that's repeated or misplaced isn't skipped" {
+  expect mistake_with("price $900", "price $900\nprice $1") == "14: the price was already given"
+  expect mistake_with("new schedule", "old schedule") == "5: the old schedule was already given"
+  expect mistake_with("price $900", "cutoff over $1") == "13: this line belongs under a schedule"
+  expect mistake_with("cutoff over $3,000", "price $1") == "4: this line belongs under a household"
+  expect mistake_with("price $900", "title T")
+    == "13: this line belongs above the schedules and households"
+  expect mistake_with("children 2", "children two")
+    == `12: expected a whole number that's at least 1, but found "two"`
+}
+
+test "a file has to be complete" {
+  expect mistake_with("chart $0 to $6,000", "")
+    == `0: the file needs a line like "chart $0 to $6,000"`
+  expect mistake_with("price $900", "") == `10: this household needs a line like "price $1,100"`
+  expect mistake_with("children 2", "children 4")
+    == "10: this household has more children than people"
+  expect read(valid.cut_text("household").0) fails Mistake {
+    message: "the file needs a household",
+    ..,
+  }
+
+  expect read("chart $0 to $1") fails Mistake { message: "the file needs an old schedule", .. }
+}
+
+test "any order of lines is read or refused, without a panic" (picks: List<u8>) {
+  lines = valid.lines()
+  _ = read(picks.map(pick => lines[Int(pick) % lines.size]).join("\n")) catch e {
+    if e.line_number is some(number) { expect 1 <= number <= picks.size }
+  }
+}
