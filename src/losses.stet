@@ -10,7 +10,8 @@ pub data Loss {
   last: Cents,       // the highest, as far as the search went
   runs_off: Bool,    // whether the search ended before the best was regained
   best: Int,         // what's kept one cent before `first`
-  lowest_at: Cents,  // the earnings that leave the least
+  lowest: Int,       // the least that's kept in the range
+  lowest_at: Cents,  // earnings that leave that little
 }
 
 // The earnings at which the household first has its earlier best again.
@@ -23,9 +24,10 @@ pub fn Loss.regained_at(self) -> Int? {
 spec fn is_exact(loss: Loss, budget: Budget, limit: Int) -> Bool {
   0 < loss.first <= loss.lowest_at <= loss.last <= limit
     and loss.best == money_left(budget, loss.first - 1)
+    and loss.lowest == money_left(budget, loss.lowest_at)
     and every lower in 0..loss.first { money_left(budget, lower) <= loss.best }
     and every earnings in loss.first..=loss.last {
-      money_left(budget, loss.lowest_at) <= money_left(budget, earnings) < loss.best
+      loss.lowest <= money_left(budget, earnings) < loss.best
     }
     and loss.runs_off == (loss.last == limit)
     and (loss.runs_off or money_left(budget, loss.last + 1) >= loss.best)
@@ -62,7 +64,8 @@ pub fn find(budget: Budget, limit: Cents) -> List<Loss> {
     regained = first_reaching(budget, best, first, limit)
     last = if regained is some(at) { at - 1 } else { limit }
     lowest_at = lowest_between(budget, first, last)
-    found.push(Loss { first, last, runs_off: regained is none, best, lowest_at })
+    lowest = budget.kept(lowest_at)
+    found.push(Loss { first, last, runs_off: regained is none, best, lowest, lowest_at })
     best_at = regained else return found
   }
 }

@@ -11,8 +11,16 @@ fn one_cliff() -> Budget {
 }
 
 test "a range runs from the cliff to where the best is regained" {
-  expect find(one_cliff(), 6000_00)
-    == [Loss { first: 3000_01, last: 3799_99, runs_off: false, best: 2900_00, lowest_at: 3000_01 }]
+  expect find(one_cliff(), 6000_00) == [
+    Loss {
+      first: 3000_01,
+      last: 3799_99,
+      runs_off: false,
+      best: 2900_00,
+      lowest: 2100_01,
+      lowest_at: 3000_01,
+    },
+  ]
 
   from = budget_of(900_00, [flat(:from, 0, 100_00), cutoff(:from, 3000_00)])
   expect ranges(from, 6000_00) == [(3000_00, 3799_99)]
@@ -26,8 +34,16 @@ test "a range runs off the chart only if its best isn't regained by the last cen
 
 test "a second cliff before the best is regained is part of the same range" {
   tiers = [flat(:from, 0, 0), flat(:over, 1000_00, 200_00), cutoff(:over, 1100_00)]
-  expect find(budget_of(900_00, tiers), 6000_00)
-    == [Loss { first: 1000_01, last: 1899_99, runs_off: false, best: 1000_00, lowest_at: 1100_01 }]
+  expect find(budget_of(900_00, tiers), 6000_00) == [
+    Loss {
+      first: 1000_01,
+      last: 1899_99,
+      runs_off: false,
+      best: 1000_00,
+      lowest: 200_01,
+      lowest_at: 1100_01,
+    },
+  ]
 }
 
 test "a jump up can end a range" {
@@ -40,8 +56,16 @@ test "reductions that add up to over 100% lose money with no jump" {
     Reduction { rate: percent(75), start: 1000_00 },
     Reduction { rate: percent(75), start: 1000_00 },
   ]
-  expect find(budget_of(900_00, [flat(:from, 0, 0)], reductions), 6000_00)
-    == [Loss { first: 1000_01, last: 1899_99, runs_off: false, best: 1000_00, lowest_at: 1600_00 }]
+  expect find(budget_of(900_00, [flat(:from, 0, 0)], reductions), 6000_00) == [
+    Loss {
+      first: 1000_01,
+      last: 1899_99,
+      runs_off: false,
+      best: 1000_00,
+      lowest: 700_00,
+      lowest_at: 1600_00,
+    },
+  ]
 }
 
 test "rates that add up to 100% or less never lose money, even by rounding" {
@@ -67,13 +91,14 @@ test "the ranges match a walk over every cent" (drawn: Drawn, limit: Earnings) {
     } else if is_open {
       edit loss = expected[expected.size - 1]
       loss.last = earnings
-      if kept < model_kept(budget, loss.lowest_at) { loss.lowest_at = earnings }
+      loss.lowest = min(loss.lowest, kept)
     } else {
       expected.push(Loss {
         first: earnings,
         last: earnings,
         runs_off: true,
         best,
+        lowest: kept,
         lowest_at: earnings,
       })
     }
@@ -85,6 +110,6 @@ test "the ranges match a walk over every cent" (drawn: Drawn, limit: Earnings) {
     // Several cents may tie for the lowest.
     expect loss == Loss { ..expected[index], lowest_at: loss.lowest_at }
     expect loss.first <= loss.lowest_at <= loss.last
-    expect model_kept(budget, loss.lowest_at) == model_kept(budget, expected[index].lowest_at)
+    expect model_kept(budget, loss.lowest_at) == loss.lowest
   }
 }

@@ -1,0 +1,78 @@
+// These tests run the real main on a simulated machine.
+import server/scenarios { CommandResult, read_file, run_command }
+
+const rules = """
+  title Fees for 2027
+  period week
+  chart $0 to $1,000
+  old schedule Current
+    bracket from $0 copay $20
+    bracket over $400 copay $50
+    cutoff from $900
+  new schedule Proposed
+    bracket from $0 copay 5% of income
+  household Ann
+    people 2
+    children 1
+    price $250
+  """
+
+const expected_report = """
+  Fees for 2027
+  Earnings from $0.00 to $1,000.00 a week
+
+  Ann
+  2 people, with 1 child in care at a full price of $250.00 a week
+
+    Old: Current
+      Loss range  Starts at    Regained at  Earlier best  Worst loss  Worst at
+      1             $400.01        $430.00       $380.00      $29.99   $400.01
+      2             $900.00  off the chart       $849.99     $199.99   $900.00
+
+      Jump                  Closed dot  Open dot    Change
+      Bracket over $400.00     $380.00   $350.00   -$30.00
+      Cutoff from $900.00      $650.00   $850.00  -$200.00
+
+    New: Proposed
+      No raise on this chart loses money.
+
+  """
+
+fn with_tool(scene: fn()) {
+  files: List<(Str, [u8])> = [
+    ("fees", rules.bytes),
+    ("typo", "\ncutoff at $5".bytes),
+    ("empty", "".bytes),
+  ]
+  scenarios.run(main, autostart: false, files: files, scene)
+}
+
+fn refused(exit_code: u8, message: Str) -> CommandResult {
+  CommandResult { exit_code, stderr: "cliffs: {message}\n" }
+}
+
+test "the report is printed or saved" with scenarios {
+  with_tool(() => {
+    expect run_command("fees") == CommandResult { stdout: expected_report }
+    expect run_command("fees -o saved") == CommandResult {}
+    expect read_file("saved") == expected_report
+  })
+}
+
+test "a mistake is reported with its line, and nothing is saved" with scenarios {
+  with_tool(() => {
+    expect run_command("typo -o saved")
+      == refused(1, `typo, line 2: expected "from" or "over", but found "at"`)
+    expect run_command("empty")
+      == refused(1, `empty: the file needs a line like "chart $0 to $6,000"`)
+    expect run_command("lost") == refused(2, `"lost": no such file or folder`)
+    expect read_file("saved") is none
+  })
+}
+
+test "the rules are never overwritten" with scenarios {
+  with_tool(() => {
+    expect run_command("fees -o ./fees") == refused(2, "the output would overwrite the rules")
+    expect read_file("fees") == rules
+  })
+}

@@ -1,0 +1,35 @@
+// The chart's exact amounts, as plain text.
+import unicode { Align }
+import ./line { Line }
+import ./plan { Plan }
+import ./wording
+
+pub fn write(shown: Plan) -> Text {
+  var report = "{shown.title}\n{wording.scope(shown.span, shown.period)}\n"
+  for sample in shown.samples {
+    household = sample.under_old.household
+    report.add("\n{household.name}\n{wording.facts(household, shown.period)}\n")
+    report.add(findings(wording.old_label(shown), Line(sample.under_old, shown.span)))
+    report.add(findings(wording.new_label(shown), Line(sample.under_new, shown.span)))
+  }
+
+  report
+}
+
+fn findings(label: Str, traced: Line) -> Text {
+  var text = "\n  {label}\n"
+  if traced.losses.is_empty() {
+    text.add("    {wording.no_losses}\n")
+  } else {
+    text.add(indented(wording.loss_table(traced.losses)))
+  }
+
+  if not traced.jumps.is_empty() { text.add("\n{indented(wording.jump_table(traced.jumps))}") }
+  text
+}
+
+fn indented(rows: [List<Text>]) -> Text {
+  alignments =
+    List.filled_by(rows[0].size, column => if column == 0 { Align.left } else { Align.right })
+  unicode.format_table(rows, alignments).lines().map(row => "    {row}\n").join("")
+}

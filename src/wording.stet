@@ -1,0 +1,65 @@
+// The sentences and tables that the report and the chart share.
+import ./fees { Household }
+import ./line { Jump, Span }
+import ./losses { Loss }
+import ./money { exact }
+import ./plan { Plan }
+import ./statement { Period }
+
+pub const no_losses = "No raise on this chart loses money."
+
+pub fn old_label(shown: Plan) -> Text { "Old: {shown.old_name}" }
+
+pub fn new_label(shown: Plan) -> Text { "New: {shown.new_name}" }
+
+pub fn scope(span: Span, period: Period) -> Text {
+  "Earnings from {exact(span.first)} to {exact(span.last)} a {period.name}"
+}
+
+pub fn facts(household: Household, period: Period) -> Text {
+  people = household.people.with_noun("person", "people")
+  children = household.children.with_noun("child", "children")
+  "{people}, with {children} in care at a full price of {exact(household.price)} a {period.name}"
+}
+
+// A row of headings, and then a row for each range.
+pub fn loss_table(ranges: [Loss]) -> List<List<Text>> {
+  var rows: List<List<Text>> = [
+    ["Loss range", "Starts at", "Regained at", "Earlier best", "Worst loss", "Worst at"],
+  ]
+  for index, loss in ranges {
+    regained = if loss.regained_at() is some(at) { exact(at) } else { "off the chart" }
+    rows.push([
+      "{index + 1}",
+      exact(loss.first),
+      regained,
+      exact(loss.best),
+      exact(loss.best - loss.lowest),
+      exact(loss.lowest_at),
+    ])
+  }
+
+  rows
+}
+
+// A row of headings, and then a row for each jump.
+pub fn jump_table(jumps: [Jump]) -> List<List<Text>> {
+  var rows: List<List<Text>> = [["Jump", "Closed dot", "Open dot", "Change"]]
+  for jump in jumps {
+    change = jump.after - jump.before
+    sign = if change > 0 { "+" } else { "" }
+    rows.push([rule(jump), exact(jump.closed()), exact(jump.open()), "{sign}{exact(change)}"])
+  }
+
+  rows
+}
+
+// The rule that makes a jump, as in "Cutoff over $3,000.00".
+pub fn rule(jump: Jump) -> Text {
+  kind = match jump.tier.charge {
+    :copay(_) => "Bracket"
+    :cutoff => "Cutoff"
+  }
+
+  "{kind} {jump.tier.start.side.name} {exact(jump.tier.start.amount)}"
+}
