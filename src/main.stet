@@ -2,6 +2,7 @@
 import cli
 import io
 import system
+import ./chart
 import ./plan
 import ./report
 
@@ -9,6 +10,7 @@ import ./report
 data Options {
   rules: cli.File,  // the schedules and the sample households
   out: cli.File?,   // save to this file instead of printing
+  report: Bool,     // list the exact amounts as text, in place of the SVG
 }
 
 Options is cli.Cli { rules as "RULES", out as "-o --out FILE" }
@@ -20,7 +22,7 @@ fn run(options: Options) {
   shown = plan.read(io.read_text(rules))
   if options.out is some(out) and io.is_same_file(rules, out.path()) { fail WouldOverwriteRules {} }
 
-  output = report.write(shown)
+  output = if options.report { report.write(shown) } else { chart.draw(shown) }
   io.save_or_print(options.out?.path(), add => add(output))
 }
 

@@ -53,9 +53,18 @@ fn refused(exit_code: u8, message: Str) -> CommandResult {
 
 test "the report is printed or saved" with scenarios {
   with_tool(() => {
-    expect run_command("fees") == CommandResult { stdout: expected_report }
-    expect run_command("fees -o saved") == CommandResult {}
+    expect run_command("fees --report") == CommandResult { stdout: expected_report }
+    expect run_command("fees --report -o saved") == CommandResult {}
     expect read_file("saved") == expected_report
+  })
+}
+
+test "the chart is printed or saved" with scenarios {
+  with_tool(() => {
+    printed = run_command("fees").stdout
+    expect printed.starts_with("<svg ") and printed.ends_with("</svg>\n")
+    expect run_command("fees -o chart.svg") == CommandResult {}
+    expect read_file("chart.svg") == printed
   })
 }
 

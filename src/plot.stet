@@ -1,0 +1,92 @@
+// Draws one household's line under one schedule.
+import markup
+import ./axis { Axis }
+import ./line { Jump, Line, Run, Span }
+import ./money { exact }
+import ./svg { Frame, Spot }
+import ./wording
+
+// The amounts kept that the upright axis covers.
+pub data Heights { low: Int, high: Int } where low < high
+
+// Covers both lines with a little to spare, so that a household's two plots have the same scale.
+pub fn Heights.covering(first: Line, second: Line) -> Heights {
+  amounts = amounts_in(first) + amounts_in(second)
+  low = amounts.min() else panic("a line has a point")
+  high = amounts.max() else panic("a line has a point")
+  spare = (high - low) / 20 + 1
+  Heights { low: low - spare, high: high + spare }
+}
+
+fn amounts_in(traced: Line) -> List<Int> {
+  traced.runs.flat_map(run => run.points.map(point => point.kept))
+}
+
+pub type Plot { frame: Frame, across: Axis, up: Axis }
+
+const height_steps = 8
+
+// The plot fills `room`, but for a margin on the left for its labels.
+pub fn Plot.new(room: Frame, span: Span, heights: Heights) -> Plot {
+  widths = axis.ticks(heights.low, heights.high, height_steps)
+    .map(tick => svg.text_width(tick.label, 12.0))
+  margin = (widths.max() else panic("an axis has a tick")) + 8.0
+  frame = Frame { ..room, left: room.left + margin, width: room.width - margin }
+  Plot {
+    frame,
+    across: Axis { low: span.first, high: span.last, start: frame.left, end: frame.right() },
+    up: Axis { low: heights.low, high: heights.high, start: frame.bottom(), end: frame.top },
+  }
+}
+
+fn Plot.spot(self, earnings: Int, kept: Int) -> Spot {
+  Spot { x: @across.place(earnings), y: @up.place(kept) }
+}
+
+fn Plot.spots(self, run: Run) -> List<Spot> {
+  run.points.map(point => @spot(point.earnings, point.kept))
+}
+
+// The `former` runs go faintly behind the line, for comparison.
+pub fn Plot.draw(self, traced: Line, former: [Run]) -> Html {
+  behind = former.map(run => svg.polyline("former", @spots(run)))
+  runs = traced.runs.map(run => svg.polyline("run", @spots(run)))
+
+  // A closed dot is smaller and goes on top, so that both show even at a tiny jump.
+  open = traced.jumps.map(jump => @open_dot(jump))
+  closed = traced.jumps.map(jump => @closed_dot(jump))
+  "<g class='plot'>\n{@grid()}{behind}{runs}{open}{closed}</g>\n"
+}
+
+fn Plot.grid(self) -> Html {
+  var parts = List<Html>()
+  for tick in axis.ticks(@up.low, @up.high, height_steps) {
+    left = @spot(@across.low, tick.cents)
+    class = if tick.cents == 0 { "rule" } else { "grid" }
+    parts.push(svg.segment(class, left, @spot(@across.high, tick.cents)))
+    parts.push(svg.text("quiet end", left.x - 8.0, left.y + 4.0, tick.label))
+  }
+
+  label_width = svg.text_width(exact(@across.high), 12.0)
+  steps = (@frame.width / label_width).to_int_clamped(5, 8)
+  for tick in axis.ticks(@across.low, @across.high, steps) {
+    foot = @spot(tick.cents, @up.low)
+    parts.push(svg.segment("grid", foot, @spot(tick.cents, @up.high)))
+    parts.push(svg.text("quiet middle", foot.x, foot.y + 18.0, tick.label))
+  }
+
+  parts.push(svg.segment("rule", @spot(@across.low, @up.low), @spot(@across.high, @up.low)))
+  Html.join(parts)
+}
+
+fn Plot.open_dot(self, jump: Jump) -> Html {
+  amount = jump.tier.start.amount
+  hint = "{wording.rule(jump)}: the line stops short of {exact(jump.open())}"
+  svg.hinted(hint, svg.circle("open", @spot(amount, jump.open()), 4.25))
+}
+
+fn Plot.closed_dot(self, jump: Jump) -> Html {
+  amount = jump.tier.start.amount
+  hint = "{wording.rule(jump)}: earning exactly that leaves {exact(jump.closed())}"
+  svg.hinted(hint, svg.circle("closed", @spot(amount, jump.closed()), 3.25))
+}

@@ -1,0 +1,58 @@
+import ./fees { Budget, Side }
+import ./samples { Drawn, budget_of, cutoff, flat, model_kept }
+
+// Draws at one unit to the cent, so that a shape's coordinates are its amounts.
+fn drawing(budget: Budget, first: Int, last: Int) -> Text {
+  plot = Plot {
+    frame: Frame { left: F64(first), top: -1000.0, width: F64(last - first), height: 2000.0 },
+    across: Axis { low: first, high: last, start: F64(first), end: F64(last) },
+    up: Axis { low: -1000, high: 1000, start: -1000.0, end: 1000.0 },
+  }
+
+  plot.draw(Line(budget, Span { first, last }), []).xml()
+}
+
+// One attribute of each shape that has this class.
+fn attributes(picture: Str, class: Str, name: Str) -> List<Text> {
+  shapes = picture.split_text("class='{class}'").list()
+  shapes[1..].map(shape => {
+    value = shape.cut_text(" {name}='").1 else panic("the shape has that attribute")
+    Text(value.cut('\'').0)
+  })
+}
+
+fn cents(coordinate: Str) -> Int {
+  coordinate.trim_suffix(".00").to_int() else panic("it's at a whole cent")
+}
+
+fn centers(picture: Str, class: Str) -> List<(Int, Int)> {
+  heights = attributes(picture, class, "cy")
+  var found = List<(Int, Int)>()
+  for index, x in attributes(picture, class, "cx") { found.push((cents(x), cents(heights[index]))) }
+  found
+}
+
+fn cliff(side: Side) -> Budget { budget_of(90, [flat(:from, 0, 10), cutoff(side, 300)]) }
+
+test "a jump is a gap between two lines, with a dot on each" {
+  over = drawing(cliff(:over), 0, 600)
+  expect attributes(over, "run", "points")
+    == ["0.00,-10.00 300.00,290.00", "300.00,210.00 301.00,211.00 600.00,510.00"]
+  expect (centers(over, "closed"), centers(over, "open")) == ([(300, 290)], [(300, 210)])
+
+  from = drawing(cliff(:from), 0, 600)
+  expect (centers(from, "closed"), centers(from, "open")) == ([(300, 210)], [(300, 290)])
+}
+
+test "closed dots are at what's kept, and no line crosses a threshold" (drawn: Drawn) {
+  budget = drawn.budget()
+  picture = drawing(budget, 0, 300)
+  for (earnings, kept) in centers(picture, "closed") { expect kept == model_kept(budget, earnings) }
+  for points in attributes(picture, "run", "points") {
+    across = points.split(' ').map(point => cents(point.cut(',').0))
+    expect across.is_sorted()
+    expect not budget.rules.tiers.any(
+      tier => across[0] < tier.start.amount < across[across.size - 1]
+    )
+  }
+}

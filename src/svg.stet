@@ -1,0 +1,39 @@
+// The few shapes that the picture is made of. Their classes are styled in style.svg.
+import markup
+import unicode
+
+pub data Spot { x: F64, y: F64 }
+
+pub data Frame { left: F64, top: F64, width: F64, height: F64 }
+
+pub fn Frame.right(self) -> F64 { @left + @width }
+
+pub fn Frame.bottom(self) -> F64 { @top + @height }
+
+pub fn number(value: F64) -> Text { value.to_fixed(2) }
+
+// A generous guess, since the viewer chooses the font.
+pub fn text_width(words: Str, size: F64) -> F64 { F64(unicode.display_width(words)) * size * 0.64 }
+
+pub fn text(class: Str, x: F64, y: F64, words: Str, size: F64 = 12.0) -> Html {
+  "<text class='{class}' x='{number(x)}' y='{number(y)}' font-size='{number(size)}'>{words}</text>\n"
+}
+
+pub fn segment(class: Str, from: Spot, to: Spot) -> Html { polyline(class, [from, to]) }
+
+pub fn polyline(class: Str, spots: [Spot]) -> Html {
+  points = spots.map(spot => "{number(spot.x)},{number(spot.y)}").join(" ")
+  "<polyline class='{class}' points='{points}'/>\n"
+}
+
+pub fn rectangle(class: Str, frame: Frame) -> Html {
+  corner = Spot { x: frame.left, y: frame.top }
+  "<rect class='{class}' x='{number(corner.x)}' y='{number(corner.y)}' width='{number(frame.width)}' height='{number(frame.height)}'/>\n"
+}
+
+pub fn circle(class: Str, center: Spot, radius: F64) -> Html {
+  "<circle class='{class}' cx='{number(center.x)}' cy='{number(center.y)}' r='{number(radius)}'/>\n"
+}
+
+// A browser shows the hint when the pointer rests on the shape.
+pub fn hinted(hint: Str, shape: Html) -> Html { "<g><title>{hint}</title>{shape}</g>\n" }
