@@ -52,12 +52,17 @@ pub fn draw(shown: Plan) -> Text {
 // The legend's symbols are drawn around the origin.
 fn legend() -> List<(Html, Str)> {
   origin = Spot { x: 0.0, y: 0.0 }
+  swatch = Frame { left: -10.0, top: -7.0, width: 20.0, height: 14.0 }
   dash = [Spot { x: -10.0, y: 0.0 }, Spot { x: 10.0, y: 0.0 }]
   [
     (svg.polyline("run", dash), "Money left after childcare"),
     (svg.circle("closed", origin, 3.25), "Kept at exactly this amount"),
     (svg.circle("open", origin, 4.25), "The other side of the jump"),
     (svg.polyline("former", dash), "The old line, behind the new"),
+    (svg.rectangle("band", swatch), "Earning less would leave more"),
+    (svg.polyline("best", dash), "The family's earlier best"),
+    (svg.rectangle("shortfall", swatch), "How far short of that it falls"),
+    (svg.arrowhead("warning", Spot { x: -4.0, y: 0.0 }, 9.0), "The range runs off the chart"),
   ]
 }
 

@@ -2,6 +2,7 @@
 import markup
 import ./axis { Axis }
 import ./line { Jump, Line, Run, Span }
+import ./losses { Loss }
 import ./money { exact }
 import ./svg { Frame, Spot }
 import ./wording
@@ -20,6 +21,7 @@ pub fn Heights.covering(first: Line, second: Line) -> Heights {
 
 fn amounts_in(traced: Line) -> List<Int> {
   traced.runs.flat_map(run => run.points.map(point => point.kept))
+    + traced.losses.map(loss => loss.best)
 }
 
 pub type Plot { frame: Frame, across: Axis, up: Axis }
@@ -55,7 +57,7 @@ pub fn Plot.draw(self, traced: Line, former: [Run]) -> Html {
   // A closed dot is smaller and goes on top, so that both show even at a tiny jump.
   open = traced.jumps.map(jump => @open_dot(jump))
   closed = traced.jumps.map(jump => @closed_dot(jump))
-  "<g class='plot'>\n{@grid()}{behind}{runs}{open}{closed}</g>\n"
+  "<g class='plot'>\n{@shading(traced)}{@grid()}{behind}{runs}{open}{closed}</g>\n"
 }
 
 fn Plot.grid(self) -> Html {
@@ -89,4 +91,51 @@ fn Plot.closed_dot(self, jump: Jump) -> Html {
   amount = jump.tier.start.amount
   hint = "{wording.rule(jump)}: earning exactly that leaves {exact(jump.closed())}"
   svg.hinted(hint, svg.circle("closed", @spot(amount, jump.closed()), 3.25))
+}
+
+// Each range gets a pale band, which is darker between the line and the earlier best.
+fn Plot.shading(self, traced: Line) -> Html {
+  // The darker part is painted down to the axis, and then all that's under the line is covered up.
+  shortfalls = traced.losses.map(loss => {
+    top = @up.place(loss.best)
+    svg.rectangle("shortfall", Frame { ..@band(loss), top, height: @frame.bottom() - top })
+  })
+
+  feet = [@spot(@across.high, @up.low), @spot(@across.low, @up.low)]
+  cover = svg.polygon("paper", traced.runs.flat_map(run => @spots(run)) + feet)
+
+  ranges = traced.losses.map(loss => @range(loss))
+  "{shortfalls}{cover}{ranges}"
+}
+
+fn Plot.band(self, loss: Loss) -> Frame {
+  left = @across.place(max(loss.first, @across.low))
+  right = @across.place(loss.regained_at() else @across.high)
+  Frame { ..@frame, left, width: right - left }
+}
+
+fn Plot.range(self, loss: Loss) -> Html {
+  band = @band(loss)
+  left = Spot { x: band.left, y: @up.place(loss.best) }
+  right = Spot { ..left, x: band.right() }
+  var parts: List<Html> = [svg.rectangle("band", band), svg.segment("best", left, right)]
+
+  if loss.first < @across.low {
+    parts.push(svg.arrowhead("runs-on", Spot { x: left.x + 9.0, y: band.top + 12.0 }, -9.0))
+    parts.push(svg.text("warning bold", left.x + 14.0, band.top + 16.0, "starts off the chart"))
+  } else {
+    // This edge keeps a range visible even if it's only a few cents wide.
+    parts.push(
+      svg.segment("brink", Spot { ..left, y: band.top }, Spot { ..left, y: band.bottom() })
+    )
+  }
+
+  if loss.runs_off {
+    parts.push(svg.arrowhead("runs-off", Spot { x: right.x, y: band.bottom() - 14.0 }, 9.0))
+    parts.push(
+      svg.text("warning bold end", right.x - 5.0, band.bottom() - 10.0, "runs off the chart")
+    )
+  }
+
+  svg.hinted(wording.describe(loss), Html.join(parts))
 }

@@ -1,5 +1,5 @@
 import ./fees { Budget, Side }
-import ./samples { Drawn, budget_of, cutoff, flat, model_kept }
+import ./samples { Drawn, Earnings, budget_of, cutoff, flat, model_kept }
 
 // Draws at one unit to the cent, so that a shape's coordinates are its amounts.
 fn drawing(budget: Budget, first: Int, last: Int) -> Text {
@@ -55,4 +55,47 @@ test "closed dots are at what's kept, and no line crosses a threshold" (drawn: D
       tier => across[0] < tier.start.amount < across[across.size - 1]
     )
   }
+}
+
+// Where each band starts and ends.
+fn bands(picture: Str) -> List<(Int, Int)> {
+  widths = attributes(picture, "band", "width")
+  var found = List<(Int, Int)>()
+  for index, x in attributes(picture, "band", "x") {
+    found.push((cents(x), cents(x) + cents(widths[index])))
+  }
+
+  found
+}
+
+test "a band ends where the best is regained, or is marked as running off" {
+  ending = drawing(cliff(:over), 0, 380)
+  expect bands(ending) == [(301, 380)]
+  expect attributes(ending, "best", "points") == ["301.00,290.00 380.00,290.00"]
+  expect not ending.contains("off the chart")
+
+  running_off = drawing(cliff(:over), 0, 379)
+  expect bands(running_off) == [(301, 379)]
+  expect running_off.contains("runs off the chart")
+
+  begun = drawing(cliff(:over), 350, 600)
+  expect bands(begun) == [(350, 380)]
+  expect begun.contains("starts off the chart")
+}
+
+test "earnings are shaded just when earning less would leave more" (drawn: Drawn, first: Earnings) {
+  budget = drawn.budget()
+  last = first + 100
+  picture = drawing(budget, first, last)
+  shaded = bands(picture)
+  var best = model_kept(budget, 0)
+  for earnings in 0..last {
+    kept = model_kept(budget, earnings)
+    best = max(best, kept)
+    if earnings >= first {
+      expect shaded.any(((start, end)) => start <= earnings < end) == (kept < best)
+    }
+  }
+
+  expect picture.contains("runs off the chart") == (model_kept(budget, last) < best)
 }

@@ -21,9 +21,22 @@ pub fn text(class: Str, x: F64, y: F64, words: Str, size: F64 = 12.0) -> Html {
 
 pub fn segment(class: Str, from: Spot, to: Spot) -> Html { polyline(class, [from, to]) }
 
+fn points(spots: [Spot]) -> Text {
+  spots.map(spot => "{number(spot.x)},{number(spot.y)}").join(" ")
+}
+
 pub fn polyline(class: Str, spots: [Spot]) -> Html {
-  points = spots.map(spot => "{number(spot.x)},{number(spot.y)}").join(" ")
-  "<polyline class='{class}' points='{points}'/>\n"
+  "<polyline class='{class}' points='{points(spots)}'/>\n"
+}
+
+pub fn polygon(class: Str, spots: [Spot]) -> Html {
+  "<polygon class='{class}' points='{points(spots)}'/>\n"
+}
+
+// It points right if `length` is positive, and left if it's negative.
+pub fn arrowhead(class: Str, base: Spot, length: F64) -> Html {
+  tip = Spot { ..base, x: base.x + length }
+  polygon(class, [Spot { ..base, y: base.y - 6.0 }, tip, Spot { ..base, y: base.y + 6.0 }])
 }
 
 pub fn rectangle(class: Str, frame: Frame) -> Html {

@@ -22,6 +22,11 @@ pub fn facts(household: Household, period: Period) -> Text {
   "{people}, with {children} in care at a full price of {exact(household.price)} a {period.name}"
 }
 
+pub fn describe(loss: Loss) -> Text {
+  end = if loss.regained_at() is some(at) { "until {exact(at)}" } else { "to beyond the chart" }
+  "Up to {exact(loss.best - loss.lowest)} worse off, from {exact(loss.first)} {end}"
+}
+
 // A row of headings, and then a row for each range.
 pub fn loss_table(ranges: [Loss]) -> List<List<Text>> {
   var rows: List<List<Text>> = [
