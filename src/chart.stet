@@ -95,10 +95,12 @@ fn Column.add_sample(edit self, shown: Plan, sample: Sample) {
   var left = Column { left: @left, width: column_width, y: @y + 12.0 }
   left.write("bold", 16.0, wording.old_label(shown))
   left.add_plot(shown, heights, old_line, [])
+  left.add_findings(old_line)
 
   var right = Column { left: @left + column_width + gutter, width: column_width, y: @y + 12.0 }
   right.write("bold", 16.0, wording.new_label(shown))
   right.add_plot(shown, heights, new_line, old_line.runs)
+  right.add_findings(new_line)
 
   @y = max(left.y, right.y)
   @parts.append(left.parts + right.parts)
@@ -107,8 +109,46 @@ fn Column.add_sample(edit self, shown: Plan, sample: Sample) {
 fn Column.add_plot(edit self, shown: Plan, heights: Heights, traced: Line, former: [Run]) {
   period = shown.period.name
   @write("quiet", 12.0, "Money left after childcare, per {period}")
-  room = Frame { left: @left, top: @y + 12.0, width: @width, height: plot_height }
+  room = Frame { left: @left, top: @y + 24.0, width: @width, height: plot_height }
   @parts.push(Plot(room, shown.span, heights).draw(traced, former))
   @y = room.bottom() + 38.0
   @parts.push(svg.text("quiet end", room.right(), @y, "Earnings per {period}"))
+}
+
+// No picture is fine enough to show a cent, so the exact amounts go under each plot.
+fn Column.add_findings(edit self, traced: Line) {
+  if traced.losses.is_empty() {
+    @write("bold", 13.0, wording.no_losses)
+  } else {
+    @add_table("warning bold", wording.loss_table(traced.losses))
+  }
+
+  if not traced.jumps.is_empty() { @add_table("plain", wording.jump_table(traced.jumps)) }
+}
+
+// The first row has the headings. The first column has class `key_class`, and the rest are amounts.
+fn Column.add_table(edit self, key_class: Str, rows: [List<Text>]) {
+  widths = List.filled_by(rows[0].size, column => {
+    rows.map(row => svg.text_width(row[column], 1.0)).max() else panic("a table has headings")
+  })
+
+  total = widths.sum()
+  size = min(13.0, @width / total)
+
+  @y += 10.0
+  for index, row in rows {
+    @y += 19.0
+    @parts.push(svg.text(if index == 0 { "quiet" } else { key_class }, @left, @y, row[0], size))
+    for column in 1..row.size {
+      right = @left + @width * widths[..column + 1].sum() / total
+      @parts.push(
+        svg.text(if index == 0 { "quiet end" } else { "end" }, right, @y, row[column], size)
+      )
+    }
+
+    if index == 0 {
+      @y += 6.0
+      @add_divider()
+    }
+  }
 }

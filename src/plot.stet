@@ -57,7 +57,7 @@ pub fn Plot.draw(self, traced: Line, former: [Run]) -> Html {
   // A closed dot is smaller and goes on top, so that both show even at a tiny jump.
   open = traced.jumps.map(jump => @open_dot(jump))
   closed = traced.jumps.map(jump => @closed_dot(jump))
-  "<g class='plot'>\n{@shading(traced)}{@grid()}{behind}{runs}{open}{closed}</g>\n"
+  "<g class='plot'>\n{@shading(traced)}{@grid()}{behind}{runs}{open}{closed}{@numbers(traced.losses)}</g>\n"
 }
 
 fn Plot.grid(self) -> Html {
@@ -138,4 +138,20 @@ fn Plot.range(self, loss: Loss) -> Html {
   }
 
   svg.hinted(wording.describe(loss), Html.join(parts))
+}
+
+// Numbers the bands along the top, as the table does. One that would overlap the last is left out.
+fn Plot.numbers(self, ranges: [Loss]) -> List<Html> {
+  var labels = List<Html>(), free_from = -F64.infinity()
+  for index, loss in ranges {
+    band = @band(loss)
+    label = "{index + 1}"
+    middle = band.left + band.width / 2.0
+    reach = svg.text_width(label, 12.0) / 2.0 + 2.0
+    if middle - reach < free_from { continue }
+    labels.push(svg.text("warning bold middle", middle, band.top - 5.0, label))
+    free_from = middle + reach
+  }
+
+  labels
 }

@@ -99,3 +99,11 @@ test "earnings are shaded just when earning less would leave more" (drawn: Drawn
 
   expect picture.contains("runs off the chart") == (model_kept(budget, last) < best)
 }
+
+test "bands are numbered, but for a number that has no room" {
+  tiers = [flat(:from, 0, 0), flat(:over, 100, 2), flat(:over, 104, 4), flat(:over, 200, 6)]
+  picture = drawing(budget_of(90, tiers), 0, 600)
+  expect bands(picture) == [(101, 102), (105, 106), (201, 202)]
+  expect picture.contains(">1</text>") and picture.contains(">3</text>")
+  expect not picture.contains(">2</text>")
+}
