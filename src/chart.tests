@@ -33,3 +33,11 @@ test "a name can't add markup" {
   expect picture.contains("A &amp; B &lt;b&gt;")
   expect not picture.contains("<script>")
 }
+
+const example: Str = embed "../examples/proposal.txt"
+
+test "the example has a cliff that runs off the chart, and a loss with no jump" {
+  words = words_of(draw(plan.read(example)))
+  expect words.contains("|3|$5,200.00|off the chart|$4,699.99|$1,799.99|$5,200.00|")
+  expect words.contains("|2|$4,600.02|$5,618.86|$4,038.00|$222.00|$5,200.00|")
+}

@@ -1,0 +1,31 @@
+#!/bin/sh
+# Runs the built program, $PROGRAM, on the widest chart, with far more rules than any office has.
+set -e
+
+expect_count() {
+  found=$(grep -c -- "$2" "$1" || true)
+  [ "$found" = "$3" ] || { echo "expected $3 lines with '$2' in $1, but found $found"; exit 1; }
+}
+
+# Each old bracket costs $100 more than the last. The new reductions each take 200% for a while.
+awk 'BEGIN {
+  print "chart $0 to $999,999,999.99"
+  print "old schedule Steps\nbracket from 0 copay 0"
+  for (i = 1; i <= 20000; i++) printf "bracket over %d copay %d\n", i * 40000, i * 100
+  print "new schedule Slopes\nbracket from 0 copay 0"
+  for (i = 1; i <= 500; i++)
+    printf "reduce by 200%% of income over %d up to %d\n", i * 1000000, i * 1000000 + 1000
+  print "cutoff from $999,999,999.99"
+  print "household Large\npeople 4\nchildren 2\nprice $999,999,999.99"
+}' > rules
+
+"$PROGRAM" rules --report > report
+expect_count report '^ *Bracket over' 20000
+expect_count report '^ *20000  *\$800,000,000.01  *\$800,000,100.00 ' 1
+expect_count report '^ *500  *\$500,000,000.01  *\$500,002,000.00 ' 1
+expect_count report '^ *501  *\$999,999,999.99  *off the chart ' 1
+
+"$PROGRAM" rules -o chart.svg
+expect_count chart.svg '<g><title>Up to .* worse off' 20501
+expect_count chart.svg '>runs off the chart<' 1
+"$PROGRAM" rules | cmp - chart.svg
