@@ -22,3 +22,18 @@ SPEC.md is silent on these. Each says what the program does for now.
 5. A jump is never drawn as a slope. Its closed dot is what the family really keeps at that amount,
    and its open dot is the other side.
 6. A mistake in the rules is refused, with its line. It's never guessed at or skipped.
+
+## Other rules that a user would notice
+- Earnings are whole cents. Below a `from` threshold, the earlier best is what's kept one cent under
+  it, and not the open dot.
+- The earlier best is counted from $0, even if the chart starts higher. A range that began before
+  the chart is marked "starts off the chart".
+- For a range that runs off the chart, the worst loss is the worst as far as the chart goes.
+- A second cliff that comes before the best is regained belongs to the same range.
+- A threshold whose two sides leave the same amount has no dots.
+- A household's two plots share one scale. Different households may not.
+- A schedule that has `for` lines must have all its rules under them, with no size covered twice,
+  and must cover every sample household.
+- A schedule with no subsidy is written `cutoff from $0`.
+- Only the first mistake in a file is reported, and nothing is saved.
+- The output is refused if it would overwrite the rules file.
