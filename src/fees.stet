@@ -93,6 +93,18 @@ pub spec fn never_rises(budget: Budget, first: Int, last: Int) -> Bool {
   }
 }
 
+// A straight line is drawn from `start`, at earnings of `first`, to `end`, at `last`. It passes
+// less than a cent from what's kept at all the earnings in between.
+pub spec fn is_straight(budget: Budget, first: Int, start: Int, last: Int, end: Int) -> Bool {
+  opaque
+  width = last - first
+  every earnings in first + 1..last {
+    -width
+      < (money_left(budget, earnings) - start) * width - (end - start) * (earnings - first)
+      < width
+  }
+}
+
 // The lowest earnings at which the rule applies.
 pub fn Threshold.first_cent(self) -> Int {
   match @side {
@@ -168,6 +180,8 @@ pub fn Budget.stretch_end(self, first: Cents, limit: Cents) -> Cents {
   require first <= limit
   claim first <= result <= limit
   claim never_falls(self, first, result) or never_rises(self, first, result)
+  claim tier_of(@rules.tiers, result) == tier_of(@rules.tiers, first)
+  claim is_straight(self, first, money_left(self, first), result, money_left(self, result))
 
   tier = @rules.tier_at(first)
   var last = limit
@@ -187,5 +201,6 @@ pub fn Budget.stretch_end(self, first: Cents, limit: Cents) -> Cents {
 
   proof stays_in_tier(@rules, first, last)
   proof stretch_is_steady(self, @rules.tiers[tier].charge, first, last)
+  proof stretch_is_straight(self, @rules.tiers[tier].charge, first, last)
   last
 }

@@ -1,7 +1,9 @@
 // The line of money left after childcare, in exact cents and ready to draw or list.
-import ./fees { Budget, Tier, left_under, money_left }
+import ./fees { Budget, Tier, is_straight, left_under, money_left, tier_of }
 import ./losses { Loss }
 import ./money { Cents }
+
+part proofs/line
 
 // The earnings that the chart shows, with both ends included.
 pub data Span { first: Cents, last: Cents } where first < last
@@ -16,6 +18,44 @@ pub data Run { points: List<Point> }
 pub data Jump { tier: Tier, before: Int, after: Int }
 
 pub data Line { runs: List<Run>, jumps: List<Jump>, losses: List<Loss> }
+
+// A run goes from its tier's threshold to the next tier's, whichever side each of them is on, as
+// far as the chart shows them.
+spec fn left_edge(budget: Budget, tier: Size, span: Span) -> Int {
+  if budget.rules.tiers.get(tier) is some(own) and own.start.amount > span.first {
+    own.start.amount
+  } else {
+    span.first
+  }
+}
+
+spec fn right_edge(budget: Budget, tier: Size, span: Span) -> Int {
+  if budget.rules.tiers.get(tier + 1) is some(next) and next.start.amount < span.last {
+    next.start.amount
+  } else {
+    span.last
+  }
+}
+
+// The run goes from edge to edge and no further, all of it follows one tier's rules, and it misses
+// no bend.
+spec fn traces(run: Run, budget: Budget, tier: Size, span: Span) -> Bool {
+  points = run.points
+  tier < budget.rules.tiers.size
+    and points.size > 0
+    and points[0].earnings == left_edge(budget, tier, span)
+    and points[points.size - 1].earnings == right_edge(budget, tier, span)
+    and every point in points {
+      left_edge(budget, tier, span) <= point.earnings <= right_edge(budget, tier, span)
+        and point.kept == left_under(budget, budget.rules.tiers[tier].charge, point.earnings)
+    }
+    and every i in 1..points.size { joins(points[i - 1], points[i], budget) }
+}
+
+spec fn joins(left: Point, right: Point, budget: Budget) -> Bool {
+  left.earnings < right.earnings
+    and is_straight(budget, left.earnings, left.kept, right.earnings, right.kept)
+}
 
 // The closed dot: what the household really keeps at the threshold's amount.
 pub fn Jump.closed(self) -> Int {
@@ -66,21 +106,11 @@ fn jump_into(budget: Budget, index: Size, span: Span) -> Jump? {
   }
 }
 
-// A run goes from its tier's threshold to the next tier's, whichever side each of them is on.
-// Returns none if it's off the chart.
+// Returns none if the tier is off the chart.
 fn run_of(budget: Budget, tier: Size, span: Span) -> Run? {
   require tier < budget.rules.tiers.size
-
-  // No run crosses a threshold, and all of it follows one tier's rules.
-  claim if result is some(run) {
-    every point in run.points {
-      budget.rules.tiers[tier].start.amount <= point.earnings
-        and (if budget.rules.tiers.get(tier + 1) is some(above) {
-          point.earnings <= above.start.amount
-        })
-        and point.kept == left_under(budget, budget.rules.tiers[tier].charge, point.earnings)
-    }
-  }
+  claim (result is not none) == (left_edge(budget, tier, span) <= right_edge(budget, tier, span))
+  claim if result is some(run) { traces(run, budget, tier, span) }
 
   tiers = budget.rules.tiers
   left = max(tiers[tier].start.amount, span.first)
@@ -94,16 +124,39 @@ fn run_of(budget: Budget, tier: Size, span: Span) -> Run? {
 
   points = corners(budget, left, right)
     .map(earnings => Point { earnings, kept: budget.kept_in(tier, earnings) })
+  prove every i in 1..points.size { joins(points[i - 1], points[i], budget) } by {
+    neighbors_join(budget, tier, span, points[i - 1], points[i])
+  }
+
   Run { points }
+}
+
+// The two are a cent apart, or else they're the ends of a straight line in one tier.
+spec fn has_no_corner(budget: Budget, first: Int, last: Int) -> Bool {
+  last == first + 1
+    or (first < last
+      and tier_of(budget.rules.tiers, first) == tier_of(budget.rules.tiers, last)
+      and is_straight(budget, first, money_left(budget, first), last, money_left(budget, last)))
 }
 
 // Returns the ends of the stretches from `left` to `right`, between which the line is straight.
 fn corners(budget: Budget, left: Cents, right: Cents) -> List<Cents> {
   require left <= right
   claim every earnings in result { left <= earnings <= right }
+  claim result.size > 0 and result[0] == left and result[result.size - 1] == right
+  claim every i in 1..result.size { has_no_corner(budget, result[i - 1], result[i]) }
 
   var found = List<Cents>(), first = left
   loop {
+    invariant left <= first <= right
+    invariant if found.size == 0 {
+      first == left
+    } else {
+      found[0] == left and found[found.size - 1] == first - 1
+    }
+
+    invariant every i in 1..found.size { has_no_corner(budget, found[i - 1], found[i]) }
+
     last = budget.stretch_end(first, right)
     found.push(first)
     if last > first { found.push(last) }

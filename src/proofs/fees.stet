@@ -1,4 +1,4 @@
-// Why what's kept only rises, or only falls, along a stretch.
+// Why what's kept only rises, or only falls, along a stretch, and keeps to a straight line.
 part of fees
 
 spec fn has_no_bend(reduction: Reduction, first: Int, last: Int) -> Bool {
@@ -98,5 +98,91 @@ proof fn stretch_is_steady(budget: Budget, charge: Charge, first: Int, last: Int
     }
   } by {
     compare_two(budget, charge, first, last, low, high)
+  }
+}
+
+// Three charges on a straight line, `near` and `width` cents apart, are each rounded to a cent.
+// None moves by more than half a cent, so the middle one stays within a cent of the line through
+// the other two.
+proof fn rounding_stays_near(
+  charge: Int,
+  rate: Int,
+  near: Int,
+  width: Int,
+  start: Int,
+  middle: Int,
+  end: Int,
+) {
+  require 0 < near < width
+  require -500_000 < start * 1_000_000 - charge <= 500_000
+  require -500_000 < middle * 1_000_000 - (charge + rate * near) <= 500_000
+  require -500_000 < end * 1_000_000 - (charge + rate * width) <= 500_000
+  claim -width < (middle - start) * width - (end - start) * near < width
+
+  at_start = start * 1_000_000 - charge
+  at_middle = middle * 1_000_000 - (charge + rate * near)
+  at_end = end * 1_000_000 - (charge + rate * width)
+  prove ((middle - start) * width - (end - start) * near) * 1_000_000
+    == at_middle * width - at_start * (width - near) - at_end * near
+  prove -500_000 * width < at_middle * width <= 500_000 * width
+  prove -500_000 * (width - near) < at_start * (width - near) <= 500_000 * (width - near)
+  prove -500_000 * near < at_end * near <= 500_000 * near
+}
+
+proof fn point_is_near(budget: Budget, charge: Charge, first: Int, earnings: Int, last: Int) {
+  require 0 <= first < earnings < last
+  require every reduction in budget.rules.reductions { has_no_bend(reduction, first, last) }
+  require keeps_to_one_side(budget, charge, first, last)
+
+  spec start = left_under(budget, charge, first)
+  spec middle = left_under(budget, charge, earnings)
+  spec end = left_under(budget, charge, last)
+  spec width = last - first
+  claim -width < (middle - start) * width - (end - start) * (earnings - first) < width
+
+  charge_is_straight(budget, charge, first, earnings)
+  charge_is_straight(budget, charge, first, last)
+  exact = owed(budget, charge, first)
+  rate = slope(budget, charge, first)
+  prove rate >= 0
+  prove 0 <= rate * (earnings - first) <= rate * width
+  if exact < budget.household.price * 1_000_000 {
+    rounding_stays_near(
+      exact,
+      rate,
+      earnings - first,
+      width,
+      first - start,
+      earnings - middle,
+      last - end,
+    )
+  } else {
+    prove middle - start == earnings - first and end - start == width
+  }
+}
+
+proof fn stretch_is_straight(budget: Budget, charge: Charge, first: Int, last: Int) {
+  require 0 <= first <= last
+  require every earnings in first..=last {
+    budget.rules.tiers[tier_of(budget.rules.tiers, earnings)].charge == charge
+  }
+
+  require every reduction in budget.rules.reductions { has_no_bend(reduction, first, last) }
+  require keeps_to_one_side(budget, charge, first, last)
+
+  spec start = money_left(budget, first)
+  spec end = money_left(budget, last)
+  claim is_straight(budget, first, start, last, end)
+
+  width = last - first
+  prove every earnings in first + 1..last {
+    -width
+      < (money_left(budget, earnings) - start) * width - (end - start) * (earnings - first)
+      < width
+  } by {
+    point_is_near(budget, charge, first, earnings, last)
+    prove start == left_under(budget, charge, first)
+    prove end == left_under(budget, charge, last)
+    prove money_left(budget, earnings) == left_under(budget, charge, earnings)
   }
 }
