@@ -1,9 +1,9 @@
 // The line of money left after childcare, in exact cents and ready to draw or list.
-import ./fees { Budget, Tier, is_straight, left_under, money_left, tier_of }
-import ./losses { Loss }
+import ./fees { Budget, Rules, Tier, is_straight, left_under, money_left, tier_of }
+import ./losses { Loss, beats_all_lower, is_exact, is_shaded }
 import ./money { Cents }
 
-part proofs/line
+part specs/line, proofs/line
 
 // The earnings that the chart shows, with both ends included.
 pub data Span { first: Cents, last: Cents } where first < last
@@ -19,44 +19,6 @@ pub data Jump { tier: Tier, before: Int, after: Int }
 
 pub data Line { runs: List<Run>, jumps: List<Jump>, losses: List<Loss> }
 
-// A run goes from its tier's threshold to the next tier's, whichever side each of them is on, as
-// far as the chart shows them.
-spec fn left_edge(budget: Budget, tier: Size, span: Span) -> Int {
-  if budget.rules.tiers.get(tier) is some(own) and own.start.amount > span.first {
-    own.start.amount
-  } else {
-    span.first
-  }
-}
-
-spec fn right_edge(budget: Budget, tier: Size, span: Span) -> Int {
-  if budget.rules.tiers.get(tier + 1) is some(next) and next.start.amount < span.last {
-    next.start.amount
-  } else {
-    span.last
-  }
-}
-
-// The run goes from edge to edge and no further, all of it follows one tier's rules, and it misses
-// no bend.
-spec fn traces(run: Run, budget: Budget, tier: Size, span: Span) -> Bool {
-  points = run.points
-  tier < budget.rules.tiers.size
-    and points.size > 0
-    and points[0].earnings == left_edge(budget, tier, span)
-    and points[points.size - 1].earnings == right_edge(budget, tier, span)
-    and every point in points {
-      left_edge(budget, tier, span) <= point.earnings <= right_edge(budget, tier, span)
-        and point.kept == left_under(budget, budget.rules.tiers[tier].charge, point.earnings)
-    }
-    and every i in 1..points.size { joins(points[i - 1], points[i], budget) }
-}
-
-spec fn joins(left: Point, right: Point, budget: Budget) -> Bool {
-  left.earnings < right.earnings
-    and is_straight(budget, left.earnings, left.kept, right.earnings, right.kept)
-}
-
 // The closed dot: what the household really keeps at the threshold's amount.
 pub fn Jump.closed(self) -> Int {
   if @tier.start.side == :over { @before } else { @after }
@@ -68,32 +30,95 @@ pub fn Jump.open(self) -> Int {
 }
 
 pub fn Line.new(budget: Budget, span: Span) -> Line {
-  var runs = List<Run>(), jumps = List<Jump>()
-  for tier in 0..budget.rules.tiers.size {
-    if run_of(budget, tier, span) is some(run) { runs.push(run) }
-    if tier > 0 and jump_into(budget, tier, span) is some(jump) { jumps.push(jump) }
+  claim are_the_runs(result.runs, budget, span)
+  claim are_the_jumps(result.jumps, budget, span)
+  claim are_the_losses(result.losses, budget, span)
+
+  // Whatever a family earns, it can find what it keeps on the line.
+  claim every earnings in span.first..=span.last {
+    any run in result.runs { shows(run, budget, earnings) }
   }
 
+  // No jump can look like a slope.
+  claim every run in result.runs {
+    every tier in budget.rules.tiers { not (starts_at(run) < tier.start.amount < ends_at(run)) }
+  }
+
+  runs = runs_on(budget, span)
+  proof runs_show_all(runs, budget, span)
+  proof runs_cross_nothing(runs, budget, span)
+  Line { runs, jumps: jumps_on(budget, span), losses: losses_on(budget, span) }
+}
+
+fn runs_on(budget: Budget, span: Span) -> List<Run> {
+  claim are_the_runs(result, budget, span)
+
+  spec tiers = budget.rules.tiers
+  var runs = List<Run>()
+  for tier in 0..budget.rules.tiers.size {
+    invariant every run in runs {
+      any done in 0..tier { traces(run, budget, done, span) }
+    }
+
+    invariant every done in 0..tier {
+      if is_on_chart(budget, done, span) {
+        any run in runs { traces(run, budget, done, span) }
+      }
+    }
+
+    invariant if runs.size == 0 {
+      tier < tiers.size and tiers[tier].start.amount <= span.first
+    } else {
+      tier > 0 and is_unbroken(runs, span.first, right_edge(budget, tier - 1, span))
+    }
+
+    if run_of(budget, tier, span) is some(run) { runs.push(run) }
+  }
+
+  runs
+}
+
+fn jumps_on(budget: Budget, span: Span) -> List<Jump> {
+  claim are_the_jumps(result, budget, span)
+
+  spec tiers = budget.rules.tiers
+  var jumps = List<Jump>()
+  for tier in 1..budget.rules.tiers.size {
+    invariant every jump in jumps {
+      any done in 1..tier { marks(jump, budget, done, span) }
+    }
+
+    invariant every done in 1..tier {
+      if has_jump(budget, done, span) {
+        any jump in jumps { marks(jump, budget, done, span) }
+      }
+    }
+
+    invariant are_in_order(jumps)
+    invariant every jump in jumps {
+      jump.tier.start.first_cent() <= tiers[tier - 1].start.first_cent()
+    }
+
+    if jump_into(budget, tier, span) is some(jump) { jumps.push(jump) }
+  }
+
+  jumps
+}
+
+fn losses_on(budget: Budget, span: Span) -> List<Loss> {
+  claim are_the_losses(result, budget, span)
+
   // The search starts from no earnings, since the earlier best may be to the left of the chart.
-  shown = losses.find(budget, span.last).filter(loss => loss.last >= span.first)
-  Line { runs, jumps, losses: shown }
+  found = losses.find(budget, span.last)
+  proof filter_keeps_order(found, span)
+  found.filter(loss => loss.last >= span.first)
 }
 
 // Returns none if the threshold is off the chart, or the two tiers meet there.
 fn jump_into(budget: Budget, index: Size, span: Span) -> Jump? {
   require 0 < index < budget.rules.tiers.size
-  spec entered = budget.rules.tiers[index]
-  spec at = entered.start.amount
-  spec below = left_under(budget, budget.rules.tiers[index - 1].charge, at)
-  spec above = left_under(budget, entered.charge, at)
-  claim (result is not none) == (span.first <= at <= span.last and below != above)
-  claim if result is some(jump) {
-    jump.tier == entered
-      and jump.before == below
-      and jump.after == above
-      and jump.closed() == money_left(budget, at)
-      and jump.open() == below + above - jump.closed()
-  }
+  claim (result is not none) == has_jump(budget, index, span)
+  claim if result is some(jump) { marks(jump, budget, index, span) }
 
   tier = budget.rules.tiers[index]
   amount = tier.start.amount
@@ -109,7 +134,7 @@ fn jump_into(budget: Budget, index: Size, span: Span) -> Jump? {
 // Returns none if the tier is off the chart.
 fn run_of(budget: Budget, tier: Size, span: Span) -> Run? {
   require tier < budget.rules.tiers.size
-  claim (result is not none) == (left_edge(budget, tier, span) <= right_edge(budget, tier, span))
+  claim (result is not none) == is_on_chart(budget, tier, span)
   claim if result is some(run) { traces(run, budget, tier, span) }
 
   tiers = budget.rules.tiers

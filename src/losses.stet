@@ -21,7 +21,7 @@ pub fn Loss.regained_at(self) -> Int? {
 
 // All of the range leaves less than its best, which no lower earnings beat. It ends on the cent
 // before that best is regained, or else it's marked as running off at the limit.
-spec fn is_exact(loss: Loss, budget: Budget, limit: Int) -> Bool {
+pub spec fn is_exact(loss: Loss, budget: Budget, limit: Int) -> Bool {
   0 < loss.first <= loss.lowest_at <= loss.last <= limit
     and loss.best == money_left(budget, loss.first - 1)
     and loss.lowest == money_left(budget, loss.lowest_at)
@@ -33,11 +33,11 @@ spec fn is_exact(loss: Loss, budget: Budget, limit: Int) -> Bool {
     and (loss.runs_off or money_left(budget, loss.last + 1) >= loss.best)
 }
 
-spec fn is_shaded(found: [Loss], earnings: Int) -> Bool {
+pub spec fn is_shaded(found: [Loss], earnings: Int) -> Bool {
   any loss in found { loss.first <= earnings <= loss.last }
 }
 
-spec fn beats_all_lower(budget: Budget, earnings: Int) -> Bool {
+pub spec fn beats_all_lower(budget: Budget, earnings: Int) -> Bool {
   every lower in 0..earnings { money_left(budget, lower) <= money_left(budget, earnings) }
 }
 

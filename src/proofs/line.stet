@@ -1,4 +1,5 @@
-// Why the runs follow what's kept between their corners.
+// Why the runs follow what's kept at every cent and stop at every threshold, and why the ranges
+// stay in order.
 part of line
 
 proof fn neighbors_join(budget: Budget, tier: Size, span: Span, left: Point, right: Point) {
@@ -15,4 +16,90 @@ proof fn neighbors_join(budget: Budget, tier: Size, span: Span, left: Point, rig
     prove left.kept == money_left(budget, left.earnings)
     prove right.kept == money_left(budget, right.earnings)
   }
+}
+
+// Earnings between the first and the last point are at a point, or between two neighbors.
+proof fn has_a_place(points: [Point], earnings: Int) {
+  require points.size > 0 and points[0].earnings <= earnings <= points[points.size - 1].earnings
+  claim (any point in points { point.earnings == earnings })
+    or any i in 1..points.size { points[i - 1].earnings < earnings < points[i].earnings }
+
+  last = points.size - 1
+  if last > 0 and earnings <= points[last - 1].earnings { has_a_place(points[..last], earnings) }
+}
+
+proof fn run_shows_its_tier(run: Run, budget: Budget, tier: Size, span: Span, earnings: Int) {
+  require traces(run, budget, tier, span)
+  require span.first <= earnings <= span.last and tier_of(budget.rules.tiers, earnings) == tier
+  claim shows(run, budget, earnings)
+
+  has_a_place(run.points, earnings)
+}
+
+proof fn runs_show_all(runs: [Run], budget: Budget, span: Span) {
+  require are_the_runs(runs, budget, span)
+  claim every earnings in span.first..=span.last {
+    any run in runs { shows(run, budget, earnings) }
+  }
+
+  prove every earnings in span.first..=span.last {
+    any run in runs { shows(run, budget, earnings) }
+  } by {
+    tier = tier_of(budget.rules.tiers, earnings)
+    prove is_on_chart(budget, tier, span)
+    if runs.first_where(run => traces(run, budget, tier, span)) is some(run) {
+      run_shows_its_tier(run, budget, tier, span, earnings)
+    }
+  }
+}
+
+proof fn amounts_rise(rules: Rules, low: Size, high: Size) {
+  require low <= high < rules.tiers.size
+  claim rules.tiers[low].start.amount <= rules.tiers[high].start.amount
+
+  if low < high { amounts_rise(rules, low, high - 1) }
+}
+
+proof fn run_crosses_nothing(run: Run, budget: Budget, own: Size, span: Span) {
+  require traces(run, budget, own, span)
+  claim every tier in budget.rules.tiers { not (starts_at(run) < tier.start.amount < ends_at(run)) }
+
+  tiers = budget.rules.tiers
+  prove every other in 0..tiers.size {
+    not (starts_at(run) < tiers[other].start.amount < ends_at(run))
+  } by {
+    if other <= own {
+      amounts_rise(budget.rules, other, own)
+    } else {
+      amounts_rise(budget.rules, own + 1, other)
+    }
+  }
+}
+
+proof fn runs_cross_nothing(runs: [Run], budget: Budget, span: Span) {
+  require are_the_runs(runs, budget, span)
+  claim every run in runs {
+    every tier in budget.rules.tiers { not (starts_at(run) < tier.start.amount < ends_at(run)) }
+  }
+
+  prove every run in runs {
+    every own in 0..budget.rules.tiers.size {
+      if traces(run, budget, own, span) {
+        every tier in budget.rules.tiers { not (starts_at(run) < tier.start.amount < ends_at(run)) }
+      }
+    }
+  } by {
+    run_crosses_nothing(run, budget, own, span)
+  }
+}
+
+proof fn filter_keeps_order(found: [Loss], span: Span) {
+  require every loss in found { loss.first <= loss.last }
+  require every i in 1..found.size { found[i - 1].last < found[i].first }
+
+  spec shown = found.filter(loss => loss.last >= span.first)
+  claim every i in 1..shown.size { shown[i - 1].last < shown[i].first }
+  claim every loss in shown { loss.last <= found[found.size - 1].last }
+
+  if found.size > 0 { filter_keeps_order(found[..found.size - 1], span) }
 }
