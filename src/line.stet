@@ -44,6 +44,10 @@ pub fn Line.new(budget: Budget, span: Span) -> Line {
     every tier in budget.rules.tiers { not (starts_at(run) < tier.start.amount < ends_at(run)) }
   }
 
+  // So the claims above hold for all rules, with no exception for a hang or an overflow.
+  claim terminates
+  claim never panics
+
   runs = runs_on(budget, span)
   proof runs_show_all(runs, budget, span)
   proof runs_cross_nothing(runs, budget, span)
