@@ -1,3 +1,4 @@
+import ./offices { Scale, office }
 import ./samples { cutoff, flat }
 
 const valid = """
@@ -89,4 +90,9 @@ test "any order of lines is read or refused, without a panic" (picks: List<u8>) 
   _ = read(picks.map(pick => lines[Int(pick) % lines.size]).join("\n")) catch e {
     if e.line_number is some(number) { expect 1 <= number <= picks.size }
   }
+}
+
+test "every amount, side and size is read as it was meant" (seed: Int, scale: Scale) {
+  written = office(seed, scale)
+  expect read(written.text()) == written.plan
 }
