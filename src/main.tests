@@ -1,5 +1,7 @@
 // These tests run the real main on a simulated machine.
 import server/scenarios { CommandResult, read_file, run_command }
+import ./findings { Row, expected_rows, with_ties_settled }
+import ./offices { dollars, office, short_scales }
 
 const rules = """
   title Fees for 2027
@@ -83,5 +85,49 @@ test "the rules are never overwritten" with scenarios {
   with_tool(() => {
     expect run_command("fees -o ./fees") == refused(2, "the output would overwrite the rules")
     expect read_file("fees") == rules
+  })
+}
+
+// The cells of each line that isn't blank. Two spaces or more separate them.
+fn rows_of(printed: Str) -> List<Row> {
+  printed.lines()
+    .map(words => words.split_text("  ").map(cell => Text(cell.trim())).filter(cell => cell != ""))
+    .filter(row => not row.is_empty())
+}
+
+fn report_for(meant: plan.Plan) -> List<Row> {
+  span = meant.span
+  period = meant.period.name
+  var rows: List<Row> = [
+    [meant.title],
+    ["Earnings from {dollars(span.first)} to {dollars(span.last)} a {period}"],
+  ]
+  for sample in meant.samples {
+    family = sample.under_old.household
+    people = if family.people == 1 { "1 person" } else { "{family.people} people" }
+    children = if family.children == 1 { "1 child" } else { "{family.children} children" }
+    rows.push([family.name])
+    rows.push([
+      "{people}, with {children} in care at a full price of {dollars(family.price)} a {period}",
+    ])
+    rows.push(["Old: {meant.old_name}"])
+    rows.extend(expected_rows(sample.under_old, span))
+    rows.push(["New: {meant.new_name}"])
+    rows.extend(expected_rows(sample.under_new, span))
+  }
+
+  rows
+}
+
+test "the report on a generated file matches a walk over every cent" (seed: Int) with scenarios {
+  with_tool(() => {
+    for scale in short_scales {
+      written = office(seed, scale)
+      scenarios.write_file("office", written.text())
+      outcome = run_command("office --report")
+      expect (outcome.exit_code, outcome.stderr) == (0, "")
+      printed = rows_of(outcome.stdout)
+      expect printed == with_ties_settled(report_for(written.plan), printed)
+    }
   })
 }

@@ -1,0 +1,106 @@
+// The tables that should be printed for a household, worked out by trying every cent.
+import ./fees { Budget, Charge, Rules, Threshold, Tier }
+import ./line { Span }
+import ./offices { dollars }
+import ./samples { model_kept }
+
+pub type Row = List<Text>
+
+pub data Shortfall { earnings: Int, kept: Int, best: Int }
+
+// All the earnings up to the chart's end that leave less than some lower earnings do, but for those
+// that are too far to its left to matter.
+pub fn shortfalls(budget: Budget, span: Span) -> List<Shortfall> {
+  // A family pays from nothing to the price. So its best is never further back than that, and nor
+  // is the start of a range.
+  start = max(span.first - 2 * budget.household.price - 2, 0)
+  var found = List<Shortfall>(), best = model_kept(budget, start)
+  for earnings in start..=span.last {
+    kept = model_kept(budget, earnings)
+    best = max(best, kept)
+    if kept < best { found.push(Shortfall { earnings, kept, best }) }
+  }
+
+  found
+}
+
+fn loss_rows(budget: Budget, span: Span) -> List<Row> {
+  var ranges = List<List<Shortfall>>(), previous = -1
+  for short in shortfalls(budget, span) {
+    if ranges.is_empty() or short.earnings > previous + 1 { ranges.push([]) }
+    ranges[ranges.size - 1].push(short)
+    previous = short.earnings
+  }
+
+  var rows = List<Row>()
+  for range in ranges {
+    last = range[range.size - 1].earnings
+    if last < span.first { continue }
+    lowest = range.map(short => short.kept).min() else panic("a range has a cent")
+    rows.push([
+      "{rows.size + 1}",
+      dollars(range[0].earnings),
+      if last == span.last { "off the chart" } else { dollars(last + 1) },
+      dollars(range[0].best),
+      dollars(range[0].best - lowest),
+      range.filter(short => short.kept == lowest).map(short => dollars(short.earnings)).join("|"),
+    ])
+  }
+
+  rows
+}
+
+// What would be kept if this charge applied to all earnings.
+fn kept_under(budget: Budget, charge: Charge, earnings: Int) -> Int {
+  only = Tier { start: Threshold { side: :from, amount: 0 }, charge }
+  model_kept(Budget { ..budget, rules: Rules { ..budget.rules, tiers: [only] } }, earnings)
+}
+
+fn jump_rows(budget: Budget, span: Span) -> List<Row> {
+  var rows = List<Row>()
+  tiers = budget.rules.tiers
+  for i in 1..tiers.size {
+    at = tiers[i].start.amount
+    below = kept_under(budget, tiers[i - 1].charge, at)
+    above = kept_under(budget, tiers[i].charge, at)
+    if at < span.first or at > span.last or below == above { continue }
+    kind = if tiers[i].charge == :cutoff { "Cutoff" } else { "Bracket" }
+    side = if tiers[i].start.side == :over { "over" } else { "from" }
+    closed = model_kept(budget, at)
+    rows.push([
+      "{kind} {side} {dollars(at)}",
+      dollars(closed),
+      dollars(if closed == below { above } else { below }),
+      if above > below { "+{dollars(above - below)}" } else { dollars(above - below) },
+    ])
+  }
+
+  rows
+}
+
+// Several cents may tie for the worst, so that cell lists them all, with bars between them.
+pub fn expected_rows(budget: Budget, span: Span) -> List<Row> {
+  ranges = loss_rows(budget, span)
+  jumps = jump_rows(budget, span)
+  var rows = List<Row>()
+  if ranges.is_empty() {
+    rows.push(["No raise on this chart loses money."])
+  } else {
+    rows.push(["Loss range", "Starts at", "Regained at", "Earlier best", "Worst loss", "Worst at"])
+  }
+
+  rows.extend(ranges)
+  if not jumps.is_empty() { rows.push(["Jump", "Closed dot", "Open dot", "Change"]) }
+  rows + jumps
+}
+
+// Where the printed rows chose one of the cents that tie, expects that one.
+pub fn with_ties_settled(take expected: List<Row>, printed: [Row]) -> List<Row> {
+  for index, row in printed {
+    if row.last() is some(chosen) and edit expected.get(index) is some(cells) {
+      if cells[cells.size - 1].split('|').has(chosen) { cells[cells.size - 1] = chosen }
+    }
+  }
+
+  expected
+}
