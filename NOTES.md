@@ -35,5 +35,6 @@ SPEC.md is silent on these. Each says what the program does for now.
 - A schedule that has `for` lines must have all its rules under them, with no size covered twice,
   and must cover every sample household.
 - A schedule with no subsidy is written `cutoff from $0`.
+- Lines end with LF or CR LF. A comment that goes on past any other kind of line break is refused.
 - Only the first mistake in a file is reported, and nothing is saved.
 - The output is refused if it would overwrite the rules file.

@@ -49,7 +49,11 @@ table Keyword | forms: Str {
 // Returns none for a blank line or a comment.
 pub fn read(text: Str) -> Statement? {
   written = unicode.words(text)
-  if (try written.first()).starts_with("#") { return none }
+  if (try written.first()).starts_with("#") {
+    if not unicode.trim(text).chars.any(c => is_line_break(c)) { return none }
+    fail Unreadable { message: "this comment has an unusual line break, which could hide a rule" }
+  }
+
   if text.chars.any(c => is_unprintable(c)) {
     fail Unreadable { message: "this line has a control character" }
   }
@@ -79,6 +83,9 @@ pub fn read(text: Str) -> Statement? {
     else => fail Unreadable { message: suggestion(words[0]) }
   }
 }
+
+// Only LF and CR LF end a line here, but some editors start a new one at each of these.
+fn is_line_break(c: Char) -> Bool { Int(c) is 0x0b..=0x0d | 0x85 | 0x2028 | 0x2029 }
 
 // An SVG file can't hold these, and a terminal would act on some of them.
 fn is_unprintable(c: Char) -> Bool {

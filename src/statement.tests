@@ -9,6 +9,13 @@ test "blank lines and comments say nothing" {
   expect read(each("", " \t", "# cutoff over $5", "  #x")) is none
 }
 
+test "a comment can't hide a rule that an editor would show on the next line" {
+  ending = each("\r", "\u{b}", "\u{c}", "\u{85}", "\u{2028}", "\u{2029}")
+  expect refusal("# The limit{ending}cutoff over $5")
+    == "this comment has an unusual line break, which could hide a rule"
+  expect read("# The limit{ending}") is none
+}
+
 test "brackets and cutoffs keep their side" {
   expect read("bracket over $1,500 copay $60") == :tier(flat(:over, 1500_00, 60_00))
   expect read("  Bracket\tFROM 1500.01  copay\u{a0}60") == :tier(flat(:from, 1500_01, 60_00))
