@@ -36,5 +36,6 @@ SPEC.md is silent on these. Each says what the program does for now.
   and must cover every sample household.
 - A schedule with no subsidy is written `cutoff from $0`.
 - Lines end with LF or CR LF. A comment that goes on past any other kind of line break is refused.
-- Only the first mistake in a file is reported, and nothing is saved.
+- Only the first mistake that's found is reported, and nothing is saved. Each line is read by itself
+  first, so one that can't be read is found before earlier lines that don't fit together.
 - The output is refused if it would overwrite the rules file.

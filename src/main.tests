@@ -76,6 +76,7 @@ test "a mistake is reported with its line, and nothing is saved" with scenarios 
       == refused(1, `typo, line 2: expected "from" or "over", but found "at"`)
     expect run_command("empty")
       == refused(1, `empty: the file needs a line like "chart $0 to $6,000"`)
+    expect run_command("fees --png -o saved").exit_code == 2
     expect run_command("lost") == refused(2, `"lost": no such file or folder`)
     expect read_file("saved") is none
   })

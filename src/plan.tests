@@ -1,3 +1,4 @@
+import random
 import ./offices { Scale, office }
 import ./samples { cutoff, flat }
 
@@ -35,6 +36,8 @@ test "a household gets each schedule's rules for its size" {
     == [cutoff(:from, 0)]
   expect mistake_with("people 3", "people 5")
     == "10: the new schedule has no rules for a household of 5"
+  expect mistake_with("schedule Current", "schedule Current\nfor 4 or more people")
+    == "11: the old schedule has no rules for a household of 3"
 }
 
 test "a file from Windows reads the same" {
@@ -71,6 +74,11 @@ test "a line that's repeated or misplaced isn't skipped" {
     == `12: expected a whole number that's at least 1, but found "two"`
 }
 
+test "a line that can't be read is reported before lines that don't fit together" {
+  expect mistake_with("cutoff from $0", "cutoff over $0\ncutoff at $5\nprice")
+    == `8: expected "from" or "over", but found "at"`
+}
+
 test "a file has to be complete" {
   expect mistake_with("chart $0 to $6,000", "")
     == `0: the file needs a line like "chart $0 to $6,000"`
@@ -83,6 +91,13 @@ test "a file has to be complete" {
   }
 
   expect read("chart $0 to $1") fails Mistake { message: "the file needs an old schedule", .. }
+  expect read(valid.cut_text("new").0) fails Mistake {
+    message: "the file needs a new schedule",
+    ..,
+  }
+
+  expect mistake_with("people 3", "") == `10: this household needs a line like "people 3"`
+  expect mistake_with("children 2", "") == `10: this household needs a line like "children 2"`
 }
 
 test "any order of lines is read or refused, without a panic" (picks: List<u8>) {
@@ -95,4 +110,70 @@ test "any order of lines is read or refused, without a panic" (picks: List<u8>) 
 test "every amount, side and size is read as it was meant" (seed: Int, scale: Scale) {
   written = office(seed, scale)
   expect read(written.text()) == written.plan
+}
+
+fn refused_line(lines: [Text]) -> Int? {
+  _ = read(lines.join("\n") + "\n") catch e { return e.line_number }
+  none
+}
+
+// The position and the words of each line that states something, but for those with a name, which
+// can be any words.
+fn fixed_lines(lines: [Text]) -> List<(Int, List<Text>)> {
+  var found = List<(Int, List<Text>)>()
+  for index, written in lines {
+    words = written.words().map(word => Text(word))
+    first = words.first() else continue
+    if not ["#", "title", "old", "new", "household"].has(first) { found.push((index, words)) }
+  }
+
+  found
+}
+
+type Slip = wrong_word | extra_word | missing_word
+
+test "a slip in any word is refused with its line" (seed: Int, scale: Scale, slip: Slip) {
+  lines = office(seed, scale).lines
+  var rng = random.new(seed)
+  for (index, written) in fixed_lines(lines) {
+    var words = copy written, damaged = copy lines
+    match slip {
+      :wrong_word => words[rng.below(words.size)] += "x"
+      :extra_word => words.insert(rng.between(0, words.size), "x")
+      :missing_word => _ = words.remove(rng.below(words.size))
+    }
+
+    damaged[index] = words.join(" ")
+    expect refused_line(damaged) == index + 1
+  }
+}
+
+test "a line that's given twice is refused" (seed: Int, scale: Scale) {
+  lines = office(seed, scale).lines
+  for (index, words) in fixed_lines(lines) {
+    var damaged = copy lines
+    damaged.insert(index, lines[index])
+    expect refused_line(damaged) == match words[0] {
+      "reduce" => none    // Reductions add up.
+      "for" => index + 1  // The first of the two has no rules under it.
+      else => index + 2
+    }
+  }
+}
+
+test "no two tables of a schedule can share a size" {
+  (low, high, least, most) = (each(1..=4), each(1..=4), each(1..=4), each(1..=4))
+  if low > high or least > most { return }
+  found = mistake_with(
+    "for 2 people\n    cutoff from $0\n  for 3 to 4 people",
+    "for {low} to {high} people\ncutoff from $0\nfor {least} to {most} people",
+  )
+  expect found
+    == if [1, 2, 3, 4].any(size => low <= size <= high and least <= size <= most) {
+      `8: an earlier "for" line already covers one of these sizes`
+    } else if low <= 3 <= high or least <= 3 <= most {
+      "accepted"
+    } else {
+      "10: the new schedule has no rules for a household of 3"
+    }
 }

@@ -61,6 +61,8 @@ test "a refusal says what was expected" {
     == `expected a line like "cutoff from $4,000" or "cutoff over $4,000"`
   expect refusal("price $1.005")
     == `expected an amount from $0 to $999,999,999.99, in whole cents, but found "$1.005"`
+  expect refusal("reduce by 25 of income over $5")
+    == `expected a percentage from 0% to 1,000%, with at most four places, but found "25"`
   expect refusal("children 0") == `expected a whole number that's at least 1, but found "0"`
   expect refusal("chart $5 to $5") == "the chart has to end above where it starts"
   expect refusal("period day").starts_with(`expected a line like "period week"`)
