@@ -1,3 +1,7 @@
+import ./findings { Row, expected_rows, with_ties_settled }
+import ./offices { Scale, dollars, office, short_scales }
+import ./viewer { Half, Panel, Place, is_near }
+
 const rules = """
   chart $0 to $1,000
   old schedule Current
@@ -40,4 +44,148 @@ test "the example has a cliff that runs off the chart, and a loss with no jump" 
   words = words_of(draw(plan.read(example)))
   expect words.contains("|3|$5,200.00|off the chart|$4,699.99|$1,799.99|$5,200.00|")
   expect words.contains("|2|$4,600.02|$5,618.86|$4,038.00|$222.00|$5,200.00|")
+}
+
+// Whether the plot has just these shapes of this class, each with just these corners.
+fn Panel.has(self, class: Str, expected: [List<Place>]) -> Bool {
+  drawn = @all(class).map(shape => shape.places())
+  drawn.map(corners => corners.size) == expected.map(corners => corners.size)
+    and every i in 0..drawn.size {
+      every j in 0..drawn[i].size {
+        is_near(drawn[i][j].x, expected[i][j].x) and is_near(drawn[i][j].y, expected[i][j].y)
+      }
+    }
+}
+
+fn Panel.along(self, runs: [Run]) -> List<List<Place>> {
+  runs.map(run => run.points.map(point => @at(point.earnings, point.kept)))
+}
+
+// Earnings rise to the right, over just the chart's span, and more money left is higher up.
+fn Panel.check_axes(self, span: line.Span) {
+  expect is_near(@across.place(span.first), @top_left.x)
+  expect is_near(@across.place(span.last), @bottom_right.x)
+  expect @up.place(100_00) < @up.place(0)
+}
+
+fn Panel.check_line(self, traced: Line, former: [Run]) {
+  expect @has("run", @along(traced.runs))
+  expect @has("former", @along(former))
+  expect @along(traced.runs + former).all(corners => corners.all(at => @holds(at)))
+
+  jumps = traced.jumps
+  expect @has("closed", jumps.map(jump => [@at(jump.tier.start.amount, jump.closed())]))
+  expect @has("open", jumps.map(jump => [@at(jump.tier.start.amount, jump.open())]))
+  for index, jump in jumps {
+    start = jump.tier.start
+    rule = "{start.side.name} {dollars(start.amount)}"
+    expect @all("closed")[index].hint
+      .ends_with("{rule}: earning exactly that leaves {dollars(jump.closed())}")
+    expect @all("open")[index].hint
+      .ends_with("{rule}: the line stops short of {dollars(jump.open())}")
+  }
+}
+
+fn Panel.check_ranges(self, traced: Line, span: line.Span) {
+  var bands = List<List<Place>>(), bests = List<List<Place>>(), brinks = List<List<Place>>()
+  var hints = List<Text>()
+  for loss in traced.losses {
+    left = @at(max(loss.first, span.first), loss.best)
+    right = @at(if loss.runs_off { span.last } else { loss.last + 1 }, loss.best)
+    expect @holds(left) and @holds(right)
+    top = Place { ..left, y: @top_left.y }
+    bands.push([top, Place { ..right, y: @bottom_right.y }])
+    bests.push([left, right])
+    if loss.first >= span.first { brinks.push([top, Place { ..left, y: @bottom_right.y }]) }
+    end = if loss.runs_off { "to beyond the chart" } else { "until {dollars(loss.last + 1)}" }
+    hints.push(
+      "Up to {dollars(loss.best - loss.lowest)} worse off, from {dollars(loss.first)} {end}"
+    )
+  }
+
+  expect @has("band", bands)
+  expect @has("best", bests)
+  expect @has("brink", brinks)
+  expect @all("band").map(band => band.hint) == hints
+
+  // A band's number is its row in the table. The first always has room.
+  numbers = @all("warning").filter(shape => shape.place().y < @top_left.y)
+  expect numbers.is_empty() == bands.is_empty()
+  for label in numbers {
+    band = bands[(label.words.to_int() else panic("it's a number")) - 1]
+    expect is_near(label.place().x, (band[0].x + band[1].x) / 2.0)
+  }
+
+  runs_on = traced.losses.any(loss => loss.first < span.first)
+  runs_off = traced.losses.any(loss => loss.runs_off)
+  expect @marker("runs-on", "starts off the chart") == if runs_on { Half.left } else { none }
+  expect @marker("runs-off", "runs off the chart") == if runs_off { Half.right } else { none }
+}
+
+// The edge that has this arrow, pointing out of the plot, with these words beside it.
+fn Panel.marker(self, class: Str, words: Str) -> Half? {
+  arrows = @all(class)
+  labels = @all("warning").filter(shape => shape.words == words)
+  expect arrows.size == labels.size and arrows.size <= 1
+  [base, tip, _] = (try arrows.first()).places() else panic("an arrowhead has three corners")
+  expect @holds(labels[0].place()) and (labels[0].place().x - base.x).abs() < 10.0
+  if tip.x < base.x and is_near(tip.x, @top_left.x) { return :left }
+  expect tip.x > base.x and is_near(base.x, @bottom_right.x)
+  :right
+}
+
+// A Line's amounts are proved, so what's left to check is where they're drawn.
+fn check_picture(text: Str, meant: Plan) {
+  picture = viewer.read(draw(plan.read(text)))
+  expect picture.dividers().size == meant.samples.size
+  for row, sample in meant.samples {
+    (left, right) = (picture.panel(row, :left), picture.panel(row, :right))
+    old_line = Line(sample.under_old, meant.span)
+    new_line = Line(sample.under_new, meant.span)
+    expect left.up == right.up
+
+    left.check_axes(meant.span)
+    left.check_line(old_line, [])
+    left.check_ranges(old_line, meant.span)
+
+    right.check_axes(meant.span)
+    right.check_line(new_line, old_line.runs)
+    right.check_ranges(new_line, meant.span)
+  }
+}
+
+test "the example's lines, dots and bands are where its labels say" {
+  check_picture(example, plan.read(example))
+}
+
+test "any chart's lines, dots and bands are where its labels say" (seed: Int, scale: Scale) {
+  written = office(seed, scale)
+  check_picture(written.text(), written.plan)
+}
+
+test "the words around each plot match a walk over every cent" (seed: Int) {
+  written = office(seed, short_scales[seed.floor_mod(short_scales.size)])
+  picture = viewer.read(draw(plan.read(written.text())))
+  period = written.plan.period.name
+  captions: List<Row> = [["Money left after childcare, per {period}"], ["Earnings per {period}"]]
+  for row, sample in written.plan.samples {
+    family = sample.under_old.household
+    above: List<Row> = [
+      [family.name],
+      [wording.facts(family, written.plan.period)],
+      ["Old: Current"],
+    ]
+    left = picture.panel(row, :left).rows()
+    expect left == with_ties_settled(
+      above + captions + expected_rows(sample.under_old, written.plan.span),
+      left,
+    )
+
+    heading: List<Row> = [["New: Plan B"]]
+    right = picture.panel(row, :right).rows()
+    expect right == with_ties_settled(
+      heading + captions + expected_rows(sample.under_new, written.plan.span),
+      right,
+    )
+  }
 }
