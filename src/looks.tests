@@ -1,0 +1,139 @@
+// What a user sees in the finished picture: which dots are hollow, and what's shaded how darkly.
+import ./chart
+import ./fees { Budget }
+import ./findings { shortfalls }
+import ./line { Span }
+import ./offices { Scale, office, short_scales }
+import ./painter { Canvas, Color, distance, fill_of, properties_of, white }
+import ./plan
+import ./samples { model_kept }
+import ./viewer { Half, Panel, Picture, Place, Shape }
+
+const example: Str = embed "../examples/proposal.txt"
+
+fn picture_of(text: Str) -> Picture { viewer.read(chart.draw(plan.read(text))) }
+
+// The shape that the legend has just before these words. It's drawn around the origin.
+fn Picture.symbol(self, meaning: Str) -> Shape {
+  @shapes[(@shapes.find_where(shape => shape.words == meaning) else panic("the legend has it")) - 1]
+}
+
+const origin = Place { x: 0.0, y: 0.0 }
+
+// The color at the middle of a symbol in the legend.
+fn Picture.key(self, meaning: Str) -> Color { Canvas([@symbol(meaning)], @style).color_at(origin) }
+
+const line_key = "Money left after childcare"
+const pale_key = "Earning less would leave more"
+const dark_key = "How far short of that it falls"
+
+test "the legend's symbols can be told apart" {
+  picture = picture_of(example)
+  ink = picture.key(line_key)
+  expect ink.lightness() < 128.0
+  expect picture.key("Kept at exactly this amount") == ink
+  expect picture.key("The other side of the jump") == white
+  expect ink.lightness() < picture.key("The old line, behind the new").lightness() < 200.0
+  expect picture.key("The family's earlier best").lightness() < 128.0
+  expect picture.key(pale_key).lightness() < 245.0
+  expect picture.key(dark_key).lightness() < picture.key(pale_key).lightness() - 20.0
+
+  for (class, meaning) in [
+    ("open", "The other side of the jump"),
+    ("closed", "Kept at exactly this amount"),
+    ("former", "The old line, behind the new"),
+    ("best", "The family's earlier best"),
+  ] {
+    expect picture.symbol(meaning).is(class)
+  }
+}
+
+test "words and warnings are dark, and labels are anchored as their classes say" {
+  picture = picture_of(example.replace("$1,500 to", "$2,050 to"))
+  for shape in picture.shapes {
+    properties = properties_of(shape, picture.style)
+    if shape.is("end") { expect properties.get("text-anchor") == "end" }
+    if shape.is("middle") { expect properties.get("text-anchor") == "middle" }
+    if shape.tag == "text" or shape.is("runs-on") or shape.is("runs-off") {
+      expect fill_of(shape, picture.style).lightness() < 128.0
+    }
+
+    // This edge is all that shows of a range that's narrower than a pixel.
+    if shape.is("brink") {
+      expect Canvas([shape], picture.style).color_at(shape.place()).lightness() < 200.0
+    }
+  }
+}
+
+fn check_dots(picture: Picture, panel: Panel) {
+  canvas = Canvas(panel.shapes, picture.style)
+  ink = picture.key(line_key)
+  dots = panel.all("open") + panel.all("closed")
+
+  // Nothing covers a closed dot, even at the smallest jump.
+  for dot in panel.all("closed") { expect canvas.color_at(dot.place()) == ink }
+
+  // An open dot is a hollow ring, and even the line stops short of its middle.
+  for dot in panel.all("open") {
+    center = dot.place()
+    if dots.count(other => distance(other.place(), center) < 10.0) > 1 { continue }
+    expect canvas.color_at(center) == white
+    expect canvas.color_at(Place { ..center, y: center.y - dot.number("r") }) == ink
+    expect dot.number("r") > panel.all("closed")[0].number("r")
+  }
+
+  for run in panel.all("run") {
+    corners = run.places()
+    if distance(corners[0], corners[corners.size - 1]) < 1.0 { continue }
+    for corner in corners {
+      if dots.any(dot => distance(dot.place(), corner) < 6.0) { continue }
+      expect canvas.color_at(corner) == ink
+    }
+  }
+}
+
+test "closed dots are solid, open dots are hollow, and the line shows" (seed: Int, scale: Scale) {
+  picture = picture_of(office(seed, scale).text())
+  for half in Half.all { check_dots(picture, picture.panel(0, half)) }
+}
+
+fn check_shading(picture: Picture, panel: Panel, budget: Budget, span: Span) {
+  canvas = Canvas(panel.shapes, picture.style)
+  pale = picture.key(pale_key)
+  dark =
+    Canvas([picture.symbol(dark_key), picture.symbol(pale_key)], picture.style).color_at(origin)
+  bests = Map.of(shortfalls(budget, span), short => (short.earnings, short.best))
+  cent = panel.up.place(0) - panel.up.place(1)
+  for earnings in span.first + 1..span.last {
+    // On the very edge of a band or a jump, either side's color would do.
+    if bests.has(earnings) != bests.has(earnings - 1) { continue }
+    if budget.rules.tiers.any(tier => tier.start.amount == earnings) { continue }
+
+    // The line may be up to a cent from what's kept, so this looks a little further from it.
+    kept = panel.at(earnings, model_kept(budget, earnings))
+    best = bests.get(earnings).map(amount => panel.up.place(amount))
+    (top, bottom) = (panel.top_left.y + 0.1, panel.bottom_right.y - 0.1)
+    for y in [
+      top,
+      (best else top) - 0.1,
+      (best else top) + 0.1,
+      kept.y - 1.2 * cent,
+      kept.y + 1.2 * cent,
+      bottom,
+    ] {
+      if y < top or y > bottom or (y - kept.y).abs() < 1.1 * cent { continue }
+      expect canvas.shade_at(Place { ..kept, y }) == match best {
+        some(level) => if level < y < kept.y { dark } else { pale }
+        none => white
+      }
+    }
+  }
+}
+
+test "a loss is shaded, and more darkly between the line and the earlier best" (seed: Int) {
+  written = office(seed, short_scales[seed.floor_mod(short_scales.size)])
+  picture = picture_of(written.text())
+  sample = written.plan.samples[0]
+  check_shading(picture, picture.panel(0, :left), sample.under_old, written.plan.span)
+  check_shading(picture, picture.panel(0, :right), sample.under_new, written.plan.span)
+}
