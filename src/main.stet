@@ -18,10 +18,6 @@ Options is cli.Cli { rules as "RULES", out as "-o --out FILE" }
 type WouldOverwriteRules {}
 
 fn run(options: Options) {
-  // A file with a mistake never gets a chart, and never replaces an earlier one.
-  claim before io.save_or_print(_, _) { plan.read returned _ }
-  claim never uses files except [io.read_text, io.is_same_file, io.save_or_print]
-
   rules = options.rules.path()
   shown = plan.read(io.read_text(rules))
   if options.out is some(out) and io.is_same_file(rules, out.path()) { fail WouldOverwriteRules {} }
@@ -35,6 +31,10 @@ fn stop(exit_code: u8, message: Str) -> u8 {
 }
 
 fn main() -> u8 {
+  // A file with a mistake never gets a chart, and never replaces an earlier one.
+  claim before io.save_or_print(_, _) { plan.read returned _ }
+  claim never uses files except [io.read_text, io.is_same_file, io.save_or_print]
+
   options = cli.read<Options>("cliffs") catch e { return cli.report(e) }
   run(options) catch e {
     return match e {
