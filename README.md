@@ -54,18 +54,33 @@ Money left is earnings less what the family pays for care. Taxes and other benef
 NOTES.md has the choices, such as rounding, that an office should confirm.
 
 ## What's proved and what's tested
-Proved, for any rules once they're read, and for every calculation that finishes:
+**Proved,** for any rules once they're read, and any earnings on the chart:
 - What a family keeps follows the rules at every cent, with each threshold on its stated side. It
   never pays more than the price of care, or less than nothing.
-- The search finds all earnings, up to the end of the chart, where earning less would leave more,
-  and no others. Each range ends where the earlier best is first regained, or else is flagged as
-  running off. Its earlier best and its lowest point are exact.
-- A threshold on the chart counts as a jump just when its two sides differ. The closed dot's amount
-  is what the family really keeps there, and the open dot's is the other side.
-- Each piece of the line stays between two neighboring thresholds, and its corners follow that one
-  bracket's rules, so no piece slopes across a jump.
+- Earnings are in a loss range just when earning less would leave more. Each range ends where the
+  earlier best is first regained, or else is flagged as running off. Its earlier best and its lowest
+  point are exact, and the ranges are in order.
+- The line goes from one end of the chart to the other, and misses no bend: at every cent, it's less
+  than a cent from what the family keeps. No piece of it crosses a threshold, so none slopes across
+  a jump.
+- A threshold on the chart is listed as a jump, once and in order, just when its two sides differ.
+  The closed dot's amount is what the family really keeps there, and the open dot's is the other
+  side.
+- Working all that out always finishes, with no overflow or other panic. That says nothing of how
+  much time or memory it takes.
 
-Only tested: reading the rules file, gathering the pieces, jumps and ranges that are on the chart,
-that the pieces cover it and bend in the right places, and writing the SVG and the report. On
-generated schedules, the line, the closed dots and the shading are compared with a plain model that
-tries every cent.
+It's also proved that nothing is saved unless the reader has accepted the rules file.
+
+The proofs about amounts start after the file is read, and stop at the line's corners, jumps and
+ranges in cents (`Line.new` in src/line.stet). What comes before and after that is **only tested:**
+- **Reading the file.** Generated files, with amounts up to the largest, have to be read as they
+  were meant, with each household given its size's rules. With a wrong, extra or missing word
+  in any line but a name or a comment, they have to be refused at that line.
+- **The printed amounts.** On generated files whose charts are a few dollars wide, the report and
+  the SVG's tables are compared with a plain model that tries every cent.
+- **The picture.** On generated files and the example, each line, dot, band and arrow has to be where
+  the SVG's own axis labels say. A small painter in the tests applies its style sheet, to check that
+  open dots are hollow, closed dots are solid, and each shade covers what it should. No test uses a
+  real browser, or checks that words don't overlap.
+- **The command:** its exit codes, its refusal to overwrite the rules, and a file with 20,000
+  brackets.
