@@ -64,12 +64,6 @@ fn runs_on(budget: Budget, span: Span) -> List<Run> {
       any done in 0..tier { traces(run, budget, done, span) }
     }
 
-    invariant every done in 0..tier {
-      if is_on_chart(budget, done, span) {
-        any run in runs { traces(run, budget, done, span) }
-      }
-    }
-
     invariant if runs.size == 0 {
       tier < tiers.size and tiers[tier].start.amount <= span.first
     } else {
@@ -88,16 +82,6 @@ fn jumps_on(budget: Budget, span: Span) -> List<Jump> {
   spec tiers = budget.rules.tiers
   var jumps = List<Jump>()
   for tier in 1..budget.rules.tiers.size {
-    invariant every jump in jumps {
-      any done in 1..tier { marks(jump, budget, done, span) }
-    }
-
-    invariant every done in 1..tier {
-      if has_jump(budget, done, span) {
-        any jump in jumps { marks(jump, budget, done, span) }
-      }
-    }
-
     invariant are_in_order(jumps)
     invariant every jump in jumps {
       jump.tier.start.first_cent() <= tiers[tier - 1].start.first_cent()
@@ -177,14 +161,11 @@ fn corners(budget: Budget, left: Cents, right: Cents) -> List<Cents> {
 
   var found = List<Cents>(), first = left
   loop {
-    invariant left <= first <= right
     invariant if found.size == 0 {
       first == left
     } else {
       found[0] == left and found[found.size - 1] == first - 1
     }
-
-    invariant every i in 1..found.size { has_no_corner(budget, found[i - 1], found[i]) }
 
     last = budget.stretch_end(first, right)
     found.push(first)

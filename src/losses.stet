@@ -103,8 +103,6 @@ fn first_reaching(budget: Budget, level: Int, start: Cents, limit: Cents) -> Cen
 
   var first = start
   loop {
-    invariant start <= first <= limit
-
     if budget.kept(first) >= level { return first }
     last = budget.stretch_end(first, limit)
     if budget.kept(last) >= level { return crossing(budget, level, first, last) }

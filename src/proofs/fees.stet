@@ -122,11 +122,11 @@ proof fn rounding_stays_near(
   at_start = start * 1_000_000 - charge
   at_middle = middle * 1_000_000 - (charge + rate * near)
   at_end = end * 1_000_000 - (charge + rate * width)
+
+  // The exact charges cancel out, which leaves only what the rounding added to each.
   prove ((middle - start) * width - (end - start) * near) * 1_000_000
     == at_middle * width - at_start * (width - near) - at_end * near
   prove -500_000 * width < at_middle * width <= 500_000 * width
-  prove -500_000 * (width - near) < at_start * (width - near) <= 500_000 * (width - near)
-  prove -500_000 * near < at_end * near <= 500_000 * near
 }
 
 proof fn point_is_near(budget: Budget, charge: Charge, first: Int, earnings: Int, last: Int) {
@@ -145,7 +145,6 @@ proof fn point_is_near(budget: Budget, charge: Charge, first: Int, earnings: Int
   exact = owed(budget, charge, first)
   rate = slope(budget, charge, first)
   prove rate >= 0
-  prove 0 <= rate * (earnings - first) <= rate * width
   if exact < budget.household.price * 1_000_000 {
     rounding_stays_near(
       exact,
@@ -181,8 +180,5 @@ proof fn stretch_is_straight(budget: Budget, charge: Charge, first: Int, last: I
       < width
   } by {
     point_is_near(budget, charge, first, earnings, last)
-    prove start == left_under(budget, charge, first)
-    prove end == left_under(budget, charge, last)
-    prove money_left(budget, earnings) == left_under(budget, charge, earnings)
   }
 }

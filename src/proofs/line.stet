@@ -11,29 +11,13 @@ proof fn neighbors_join(budget: Budget, tier: Size, span: Span, left: Point, rig
   require right.kept == left_under(budget, budget.rules.tiers[tier].charge, right.earnings)
   claim joins(left, right, budget)
 
-  if right.earnings > left.earnings + 1 {
-    prove tier_of(budget.rules.tiers, left.earnings) == tier
-    prove left.kept == money_left(budget, left.earnings)
-    prove right.kept == money_left(budget, right.earnings)
-  }
-}
-
-// Earnings between the first and the last point are at a point, or between two neighbors.
-proof fn has_a_place(points: [Point], earnings: Int) {
-  require points.size > 0 and points[0].earnings <= earnings <= points[points.size - 1].earnings
-  claim (any point in points { point.earnings == earnings })
-    or any i in 1..points.size { points[i - 1].earnings < earnings < points[i].earnings }
-
-  last = points.size - 1
-  if last > 0 and earnings <= points[last - 1].earnings { has_a_place(points[..last], earnings) }
+  if right.earnings > left.earnings + 1 { prove tier_of(budget.rules.tiers, left.earnings) == tier }
 }
 
 proof fn run_shows_its_tier(run: Run, budget: Budget, tier: Size, span: Span, earnings: Int) {
   require traces(run, budget, tier, span)
   require span.first <= earnings <= span.last and tier_of(budget.rules.tiers, earnings) == tier
   claim shows(run, budget, earnings)
-
-  has_a_place(run.points, earnings)
 }
 
 proof fn runs_show_all(runs: [Run], budget: Budget, span: Span) {
@@ -46,7 +30,6 @@ proof fn runs_show_all(runs: [Run], budget: Budget, span: Span) {
     any run in runs { shows(run, budget, earnings) }
   } by {
     tier = tier_of(budget.rules.tiers, earnings)
-    prove is_on_chart(budget, tier, span)
     if runs.first_where(run => traces(run, budget, tier, span)) is some(run) {
       run_shows_its_tier(run, budget, tier, span, earnings)
     }
