@@ -28,7 +28,8 @@ SPEC.md is silent on these. Each says what the program does for now.
   it, and not the open dot.
 - The earlier best is counted from $0, even if the chart starts higher. A range that began before
   the chart is marked "starts off the chart".
-- For a range that runs off the chart, the worst loss is the worst as far as the chart goes.
+- For a range that runs off the chart, the worst loss is the worst as far as the chart goes, and is
+  given as "at least" that much.
 - A second cliff that comes before the best is regained belongs to the same range.
 - A threshold whose two sides leave the same amount has no dots.
 - A household's two plots share one scale. Different households may not.

@@ -42,7 +42,7 @@ const example: Str = embed "../examples/proposal.txt"
 
 test "the example has a cliff that runs off the chart, and a loss with no jump" {
   words = words_of(draw(plan.read(example)))
-  expect words.contains("|3|$5,200.00|off the chart|$4,699.99|$1,799.99|$5,200.00|")
+  expect words.contains("|3|$5,200.00|off the chart|$4,699.99|at least $1,799.99|$5,200.00|")
   expect words.contains("|2|$4,600.02|$5,618.86|$4,038.00|$222.00|$5,200.00|")
 }
 
@@ -97,7 +97,12 @@ fn Panel.check_ranges(self, traced: Line, span: line.Span) {
     bands.push([top, Place { ..right, y: @bottom_right.y }])
     bests.push([left, right])
     if loss.first >= span.first { brinks.push([top, Place { ..left, y: @bottom_right.y }]) }
-    end = if loss.runs_off { "to beyond the chart" } else { "until {dollars(loss.last + 1)}" }
+    end = if loss.runs_off {
+      "to the end of the chart, and maybe more beyond it"
+    } else {
+      "until {dollars(loss.last + 1)}"
+    }
+
     hints.push(
       "Up to {dollars(loss.best - loss.lowest)} worse off, from {dollars(loss.first)} {end}"
     )

@@ -42,7 +42,7 @@ fn loss_rows(budget: Budget, span: Span) -> List<Row> {
       dollars(range[0].earnings),
       if last == span.last { "off the chart" } else { dollars(last + 1) },
       dollars(range[0].best),
-      dollars(range[0].best - lowest),
+      (if last == span.last { "at least " } else { "" }) + dollars(range[0].best - lowest),
       range.filter(short => short.kept == lowest).map(short => dollars(short.earnings)).join("|"),
     ])
   }

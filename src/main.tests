@@ -27,9 +27,9 @@ const expected_report = """
   2 people, with 1 child in care at a full price of $250.00 a week
 
     Old: Current
-      Loss range  Starts at    Regained at  Earlier best  Worst loss  Worst at
-      1             $400.01        $430.00       $380.00      $29.99   $400.01
-      2             $900.00  off the chart       $849.99     $199.99   $900.00
+      Loss range  Starts at    Regained at  Earlier best        Worst loss  Worst at
+      1             $400.01        $430.00       $380.00            $29.99   $400.01
+      2             $900.00  off the chart       $849.99  at least $199.99   $900.00
 
       Jump                  Closed dot  Open dot    Change
       Bracket over $400.00     $380.00   $350.00   -$30.00

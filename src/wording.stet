@@ -23,7 +23,11 @@ pub fn facts(household: Household, period: Period) -> Text {
 }
 
 pub fn describe(loss: Loss) -> Text {
-  end = if loss.regained_at() is some(at) { "until {exact(at)}" } else { "to beyond the chart" }
+  end = match loss.regained_at() {
+    some(at) => "until {exact(at)}"
+    none => "to the end of the chart, and maybe more beyond it"
+  }
+
   "Up to {exact(loss.best - loss.lowest)} worse off, from {exact(loss.first)} {end}"
 }
 
@@ -34,12 +38,15 @@ pub fn loss_table(ranges: [Loss]) -> List<List<Text>> {
   ]
   for index, loss in ranges {
     regained = if loss.regained_at() is some(at) { exact(at) } else { "off the chart" }
+
+    // The search stops at the chart's end, and a range that runs off may get worse after that.
+    worst = exact(loss.best - loss.lowest)
     rows.push([
       "{index + 1}",
       exact(loss.first),
       regained,
       exact(loss.best),
-      exact(loss.best - loss.lowest),
+      if loss.runs_off { "at least {worst}" } else { worst },
       exact(loss.lowest_at),
     ])
   }
