@@ -1,0 +1,88 @@
+// Whether the picture's words can be read, in the font that its style sheet asks for.
+import ./chart
+import ./plan
+import ./viewer { Picture, Shape }
+
+// The widths of ' ' to '~' in Helvetica and Arial, in thousandths of the font's size.
+const regular_widths: [Int; 95] = [
+  278, 278, 355, 556, 556, 889, 667, 191, 333, 333, 389, 584, 278, 333, 278, 278, 556, 556, 556,
+  556, 556, 556, 556, 556, 556, 556, 278, 278, 584, 584, 584, 556, 1015, 667, 667, 722, 722, 667,
+  611, 778, 722, 278, 500, 667, 556, 833, 722, 778, 667, 778, 722, 667, 611, 722, 667, 944, 667,
+  667, 611, 278, 278, 278, 469, 556, 333, 556, 556, 500, 556, 556, 278, 556, 556, 222, 222, 500,
+  222, 833, 556, 556, 556, 556, 333, 500, 278, 556, 500, 722, 500, 500, 500, 334, 260, 334, 584,
+]
+
+const bold_widths: [Int; 95] = [
+  278, 333, 474, 556, 556, 889, 722, 238, 333, 333, 389, 584, 278, 333, 278, 278, 556, 556, 556,
+  556, 556, 556, 556, 556, 556, 556, 333, 333, 584, 584, 584, 611, 975, 722, 722, 722, 722, 667,
+  611, 778, 722, 278, 556, 722, 611, 833, 722, 778, 667, 778, 722, 667, 611, 722, 667, 944, 667,
+  667, 611, 333, 278, 333, 584, 556, 333, 556, 611, 556, 611, 556, 333, 611, 611, 278, 278, 556,
+  278, 889, 611, 611, 611, 611, 389, 556, 333, 611, 556, 778, 556, 556, 500, 389, 280, 389, 584,
+]
+
+// The room that a text takes.
+data Extent { words: Text, left: F64, right: F64, top: F64, bottom: F64 }
+
+fn extent_of(text: Shape) -> Extent {
+  size = text.number("font-size")
+  widths = if text.is("bold") { bold_widths } else { regular_widths }
+  width = F64(text.words.bytes.sum(byte => widths[Int(byte) - 32])) * size / 1000.0
+  anchor = text.place()
+  left = anchor.x
+    - if text.is("end") { width } else if text.is("middle") { width / 2.0 } else { 0.0 }
+  Extent {
+    words: text.words,
+    left,
+    right: left + width,
+    top: anchor.y - 0.75 * size,
+    bottom: anchor.y + 0.25 * size,
+  }
+}
+
+// Words that are less than two pixels apart read as one.
+fn Extent.touches(self, other: Extent) -> Bool {
+  @left < other.right + 2.0
+    and other.left < @right + 2.0
+    and @top < other.bottom
+    and other.top < @bottom
+}
+
+fn picture_of(text: Str) -> Picture { viewer.read(chart.draw(plan.read(text))) }
+
+// The words that run off the page, or into other words.
+fn crowded(picture: Picture) -> List<Text> {
+  texts = picture.shapes.filter(shape => shape.tag == "text").map(text => extent_of(text))
+  var found = List<Text>()
+  for index, text in texts {
+    is_on_page = 0.0 < text.left
+      and text.right < picture.width
+      and 0.0 < text.top
+      and text.bottom < picture.height
+    if not is_on_page or texts[..index].any(other => text.touches(other)) { found.push(text.words) }
+  }
+
+  found
+}
+
+const rules = """
+  chart $0 to $6,000
+  old schedule Current
+    bracket from $0 copay $100
+    cutoff over $3,000
+  new schedule Proposed
+    bracket from $0 copay $50
+  household Ann
+    people 2
+    children 1
+    price $900
+  """
+
+test "a long name in wide letters stays in its place" {
+  name = "WORKWOMAN ".repeat(12)
+  expect crowded(picture_of(rules.replace(each("Current", "Proposed", "Ann"), name))) == []
+}
+
+test "the longest amounts along an axis stay apart" {
+  span = "$633,652,722.80 to $633,652,723.80"
+  expect crowded(picture_of(rules.replace("$0 to $6,000", span).replace("$900", "$0"))) == []
+}
