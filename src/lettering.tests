@@ -1,5 +1,6 @@
 // Whether the picture's words can be read, in the font that its style sheet asks for.
 import ./chart
+import ./offices { Scale, dollars, office }
 import ./plan
 import ./viewer { Picture, Shape }
 
@@ -84,5 +85,23 @@ test "a long name in wide letters stays in its place" {
 
 test "the longest amounts along an axis stay apart" {
   span = "$633,652,722.80 to $633,652,723.80"
+  expect crowded(picture_of(rules.replace("$0 to $6,000", span).replace("$900", "$0"))) == []
+}
+
+// A name that's all one character is the widest that it can make.
+test "a name in any letters stays in its place" {
+  name = "{Char(u8(each(33..=126)))}".repeat(120)
+  named =
+    "title {name}\n" + rules.replace("Current", name).replace("Proposed", name).replace("Ann", name)
+  expect crowded(picture_of(named)) == []
+}
+
+test "any chart's words are on the page, and apart" (seed: Int, scale: Scale) {
+  expect crowded(picture_of(office(seed, scale).text())) == []
+}
+
+test "the labels stay apart at any size of amount, however narrow the chart" {
+  first = 8 * Int(10).pow(each(0..=10))
+  span = "{dollars(first)} to {dollars(first + each(1, 5, 8, 16, 40, 250, 500, 800, 8000_00))}"
   expect crowded(picture_of(rules.replace("$0 to $6,000", span).replace("$900", "$0"))) == []
 }

@@ -30,7 +30,7 @@ pub fn read(source: Str) -> Picture {
     shape = Shape {
       tag,
       attributes: attributes_of(rest else ""),
-      words: words.replace("&#39;", "'").replace("&amp;", "&"),
+      words: unescaped(words),
       hint: open.last()?.hint else "",
       is_plotted: open.any(each => each.is_plot),
     }
@@ -53,6 +53,15 @@ pub fn read(source: Str) -> Picture {
 
   expect open.is_empty()
   picture
+}
+
+fn unescaped(source: Str) -> Text {
+  source
+    .replace("&#39;", "'")
+    .replace("&quot;", `"`)
+    .replace("&lt;", "<")
+    .replace("&gt;", ">")
+    .replace("&amp;", "&")
 }
 
 fn attributes_of(source: Str) -> Map<Text, Text> {
