@@ -1,6 +1,6 @@
 // Draws one household's line under one schedule.
 import markup
-import ./axis { Axis }
+import ./axis { Axis, Tick }
 import ./line { Jump, Line, Run, Span }
 import ./losses { Loss }
 import ./money { exact }
@@ -30,15 +30,17 @@ const height_steps = 8
 
 // The plot fills `room`, but for a margin on the left for its labels.
 pub fn Plot.new(room: Frame, span: Span, heights: Heights) -> Plot {
-  widths = axis.ticks(heights.low, heights.high, height_steps)
-    .map(tick => svg.text_width(tick.label, 12.0))
-  margin = (widths.max() else panic("an axis has a tick")) + 8.0
+  margin = widest_label(axis.ticks(heights.low, heights.high, height_steps)) + 8.0
   frame = Frame { ..room, left: room.left + margin, width: room.width - margin }
   Plot {
     frame,
     across: Axis { low: span.first, high: span.last, start: frame.left, end: frame.right() },
     up: Axis { low: heights.low, high: heights.high, start: frame.bottom(), end: frame.top },
   }
+}
+
+fn widest_label(ticks: [Tick]) -> F64 {
+  ticks.map(tick => svg.text_width(tick.label, 12.0)).max() else panic("an axis has a tick")
 }
 
 fn Plot.spot(self, earnings: Int, kept: Int) -> Spot {
@@ -69,12 +71,15 @@ fn Plot.grid(self) -> Html {
     parts.push(svg.text("quiet end", left.x - 8.0, left.y + 4.0, tick.label))
   }
 
+  // Fewer than five steps might leave just one label, so very long ones get smaller letters.
   label_width = svg.text_width(exact(@across.high), 12.0)
   steps = (@frame.width / label_width).to_int_clamped(5, 8)
-  for tick in axis.ticks(@across.low, @across.high, steps) {
+  ticks = axis.ticks(@across.low, @across.high, steps)
+  size = 12.0 * min(1.0, @frame.width / F64(steps) / widest_label(ticks))
+  for tick in ticks {
     foot = @spot(tick.cents, @up.low)
     parts.push(svg.segment("grid", foot, @spot(tick.cents, @up.high)))
-    parts.push(svg.text("quiet middle", foot.x, foot.y + 18.0, tick.label))
+    parts.push(svg.text("quiet middle", foot.x, foot.y + 18.0, tick.label, size))
   }
 
   parts.push(svg.segment("rule", @spot(@across.low, @up.low), @spot(@across.high, @up.low)))

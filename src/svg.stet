@@ -13,7 +13,16 @@ pub fn Frame.bottom(self) -> F64 { @top + @height }
 pub fn number(value: F64) -> Text { value.to_fixed(2) }
 
 // A generous guess, since the viewer chooses the font.
-pub fn text_width(words: Str, size: F64) -> F64 { F64(unicode.display_width(words)) * size * 0.64 }
+pub fn text_width(words: Str, size: F64) -> F64 {
+  size * words.char_list().sum(c => letter_width(c))
+}
+
+// As a share of the font's size.
+fn letter_width(c: Char) -> F64 {
+  if c is 'M' | 'W' | 'm' | 'w' | '@' | '%' { return 1.02 }
+  if unicode.is_upper(c) or c == '&' { return 0.8 }
+  0.64 * F64(unicode.char_width(c))
+}
 
 pub fn text(class: Str, x: F64, y: F64, words: Str, size: F64 = 12.0) -> Html {
   "<text class='{class}' x='{number(x)}' y='{number(y)}' font-size='{number(size)}'>{words}</text>\n"
