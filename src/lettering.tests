@@ -1,8 +1,9 @@
 // Whether the picture's words can be read, in the font that its style sheet asks for.
 import ./chart
 import ./offices { Scale, dollars, office }
+import ./painter { Canvas, white }
 import ./plan
-import ./viewer { Picture, Shape }
+import ./viewer { Picture, Place, Shape }
 
 // The widths of ' ' to '~' in Helvetica and Arial, in thousandths of the font's size.
 const regular_widths: [Int; 95] = [
@@ -104,4 +105,54 @@ test "the labels stay apart at any size of amount, however narrow the chart" {
   first = 8 * Int(10).pow(each(0..=10))
   span = "{dollars(first)} to {dollars(first + each(1, 5, 8, 16, 40, 250, 500, 800, 8000_00))}"
   expect crowded(picture_of(rules.replace("$0 to $6,000", span).replace("$900", "$0"))) == []
+}
+
+// The words and the arrow that mark a range as going off the chart.
+fn marks(picture: Picture) -> List<Extent> {
+  var found = List<Extent>()
+  for shape in picture.shapes.filter(shape => shape.is_plotted) {
+    if shape.words.ends_with("off the chart") { found.push(extent_of(shape)) }
+    if shape.is("runs-on") or shape.is("runs-off") {
+      [top, tip, bottom] = shape.places() else panic("an arrowhead has three corners")
+      found.push(Extent {
+        words: "an arrow",
+        left: min(top.x, tip.x),
+        right: max(top.x, tip.x),
+        top: top.y,
+        bottom: bottom.y,
+      })
+    }
+  }
+
+  found
+}
+
+// The marks that a line of amounts or a dot is drawn through.
+fn struck_out(picture: Picture) -> List<Text> {
+  classes = ["run", "former", "best", "open", "closed"]
+  drawn = picture.shapes.filter(shape => shape.is_plotted and classes.any(class => shape.is(class)))
+  ink = Canvas(drawn, picture.style)
+  marks(picture).filter(mark => mark.has_ink(ink)).map(mark => mark.words)
+}
+
+// Looks at about every pixel.
+fn Extent.has_ink(self, ink: Canvas) -> Bool {
+  var x = @left
+  while x <= @right {
+    var y = @top
+    while y <= @bottom {
+      if ink.color_at(Place { x, y }) != white { return true }
+      y += 1.0
+    }
+
+    x += 1.0
+  }
+
+  false
+}
+
+test "a close look at a cliff doesn't strike out the marks at the chart's edges" {
+  picture = picture_of(rules.replace("$0 to $6,000", each("$2,999 to $3,001", "$3,001 to $3,002")))
+  expect not marks(picture).is_empty()
+  expect struck_out(picture) == []
 }
