@@ -1,8 +1,10 @@
 // Whether the picture's words can be read, in the font that its style sheet asks for.
 import ./chart
+import ./fees { Side }
 import ./offices { Scale, dollars, office }
 import ./painter { Canvas, white }
 import ./plan
+import ./samples { Earnings }
 import ./viewer { Picture, Place, Shape }
 
 // The widths of ' ' to '~' in Helvetica and Arial, in thousandths of the font's size.
@@ -155,4 +157,22 @@ test "a close look at a cliff doesn't strike out the marks at the chart's edges"
   picture = picture_of(rules.replace("$0 to $6,000", each("$2,999 to $3,001", "$3,001 to $3,002")))
   expect not marks(picture).is_empty()
   expect struck_out(picture) == []
+}
+
+test "no line or dot is drawn through a mark on any chart" (seed: Int, scale: Scale) {
+  expect struck_out(picture_of(office(seed, scale).text())) == []
+}
+
+// Generated files seldom have a line that's level with the plot's top or bottom, as these do.
+test "no line or dot is drawn through a mark on a chart that's near a cliff" (
+  side: Side,
+  offset: Earnings,
+  width: Earnings,
+) {
+  first = 2999_00 + offset
+  text = rules
+    .replace("$0 to $6,000", "{dollars(first)} to {dollars(first + width + 1)}")
+    .replace("cutoff over", "cutoff {side.name}")
+    .replace("$50", each("$50", "$100", "$900"))
+  expect struck_out(picture_of(text)) == []
 }
