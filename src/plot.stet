@@ -10,12 +10,13 @@ import ./wording
 // The amounts kept that the upright axis covers.
 pub data Heights { low: Int, high: Int } where low < high
 
-// Covers both lines with a little to spare, so that a household's two plots have the same scale.
+// Covers both lines, so that a household's two plots have the same scale. It spares a strip above
+// and below them, for the marks on a range that goes off the chart.
 pub fn Heights.covering(first: Line, second: Line) -> Heights {
   amounts = amounts_in(first) + amounts_in(second)
   low = amounts.min() else panic("a line has a point")
   high = amounts.max() else panic("a line has a point")
-  spare = (high - low) / 20 + 1
+  spare = (high - low) / 12 + 1
   Heights { low: low - spare, high: high + spare }
 }
 
