@@ -33,6 +33,15 @@ fn stop(exit_code: u8, message: Str) -> u8 {
 fn main() -> u8 {
   // A file with a mistake never gets a chart, and never replaces an earlier one.
   claim before io.save_or_print(_, _) { plan.read returned _ }
+  claim before plan.read(text) { io.read_text returned text }
+
+  // The output never replaces the rules.
+  claim before io.save_or_print(out, _) {
+    if out is some(path) {
+      every io.read_text(rules, _) returned _ { io.is_same_file(rules, path) returned false }
+    }
+  }
+
   claim never uses files except [io.read_text, io.is_same_file, io.save_or_print]
 
   options = cli.read<Options>("cliffs") catch e { return cli.report(e) }
