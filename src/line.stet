@@ -39,6 +39,15 @@ pub fn Line.new(budget: Budget, span: Span) -> Line {
     any run in result.runs { shows(run, budget, earnings) }
   }
 
+  // A family that earns the "regained at" amount has its best again, and not a cent sooner.
+  claim every loss in result.losses {
+    match loss.regained_at() {
+      some(at) => money_left(budget, at) >= loss.best
+        and every earnings in loss.first..at { money_left(budget, earnings) < loss.best }
+      none => every earnings in loss.first..=span.last { money_left(budget, earnings) < loss.best }
+    }
+  }
+
   // No jump can look like a slope.
   claim every run in result.runs {
     every tier in budget.rules.tiers { not (starts_at(run) < tier.start.amount < ends_at(run)) }
