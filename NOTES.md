@@ -3,6 +3,10 @@
 ## Open questions for the owner
 SPEC.md is silent on these. Each says what the program does for now.
 
+- **Should a chart that ends right at a cliff warn of it?** It doesn't. With `chart $0 to $3,000`
+  and `cutoff over $3,000`, the loss starts a cent past the chart. The jump is drawn and listed, but
+  nothing is shaded, and it may say "No raise on this chart loses money." It could instead add a
+  warning, or mark a range as running off.
 - **How does the office round?** The copayment and the reductions are added exactly, and the total
   is rounded once, to the nearest cent, with half a cent going up. Rounding each rule by itself
   would make many one-cent cliffs, wherever two rules ticked up together.
@@ -36,6 +40,8 @@ SPEC.md is silent on these. Each says what the program does for now.
 - A schedule that has `for` lines must have all its rules under them, with no size covered twice,
   and must cover every sample household.
 - A schedule with no subsidy is written `cutoff from $0`.
+- A name takes the rest of its line, even a `#` or words that look like a rule.
+- The rules file has to be UTF-8. Any other is refused as a whole, with no line number.
 - Lines end with LF or CR LF. A comment that goes on past any other kind of line break is refused.
 - Only the first mistake that's found is reported, and nothing is saved. Each line is read by itself
   first, so one that can't be read is found before earlier lines that don't fit together.

@@ -38,7 +38,7 @@ A rules file has the chart's settings, an old and a new schedule, and one or mor
 |-|-|
 | `title …` | The chart's heading. It's optional. |
 | `period month` | Whether all amounts are for a `week`, a `month` (the default) or a `year`. |
-| `chart $0 to $6,000` | The earnings to show. Narrow them to see small jumps. |
+| `chart $0 to $6,000` | The earnings to show. Narrow them to see small jumps. End them above the last cutoff, since a loss that starts past the chart isn't shaded. |
 | `bracket from $2,000 copay …` | Applies at $2,000.00 and up, until the next bracket. The first is `from $0`, and the rest rise. |
 | `bracket over $2,000 copay …` | The same, but $2,000.00 itself stays in the bracket below. |
 | `copay …` | Any of `$20`, `$100 per child`, `7% of income` and `10% of price`, joined by `+`. |
@@ -67,9 +67,10 @@ NOTES.md has the choices, such as rounding, that an office should confirm.
   The closed dot's amount is what the family really keeps there, and the open dot's is the other
   side.
 - Working all that out always finishes, with no overflow or other panic. That says nothing of how
-  much time or memory it takes.
+  much time or memory it takes. The time grows with the square of the number of reductions.
 
-It's also proved that nothing is saved unless the reader has accepted the rules file.
+It's also proved that nothing is saved unless the reader has accepted the whole rules file, and the
+output was found not to be that same file.
 
 The proofs about amounts start after the file is read, and stop at the line's corners, jumps and
 ranges in cents (`Line.new` in src/line.stet). What comes before and after that is **only tested:**
@@ -77,10 +78,11 @@ ranges in cents (`Line.new` in src/line.stet). What comes before and after that 
   were meant, with each household given its size's rules. With a wrong, extra or missing word
   in any line but a name or a comment, they have to be refused at that line.
 - **The printed amounts.** On generated files whose charts are a few dollars wide, the report and
-  the SVG's tables are compared with a plain model that tries every cent.
+  the SVG's tables are compared with a plain model that tries every cent. A worst loss has to be true
+  of its whole range, even one that goes on past the chart, or else say "at least".
 - **The picture.** On generated files and the example, each line, dot, band and arrow has to be where
   the SVG's own axis labels say. A small painter in the tests applies its style sheet, to check that
-  open dots are hollow, closed dots are solid, and each shade covers what it should. No test uses a
-  real browser, or checks that words don't overlap.
-- **The command:** its exit codes, its refusal to overwrite the rules, and a file with 20,000
-  brackets.
+  open dots are hollow, closed dots are solid, and each shade covers what it should. Going by
+  Arial's widths for ASCII, words have to be on the page and apart, and no line or dot may cross an
+  "off the chart" mark. No test uses a real browser, another font or other letters.
+- **The command:** its exit codes and messages, and a file with 20,000 brackets.

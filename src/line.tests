@@ -39,6 +39,14 @@ test "a range that began left of the chart keeps its earlier best" {
   expect Line(budget, Span { first: 3800_00, last: 6000_00 }).losses.is_empty()
 }
 
+// NOTES.md asks the owner about this.
+test "a cliff just over the chart's last cent is a jump, but has no range" {
+  budget = budget_of(900_00, [flat(:from, 0, 100_00), cutoff(:over, 3000_00)])
+  line = Line(budget, Span { first: 0, last: 3000_00 })
+  expect dots(line) == [(3000_00, 2900_00, 2100_00)]
+  expect line.losses.is_empty()
+}
+
 // Whether the straight line between two points passes within a cent of this one.
 fn passes_near(left: Point, right: Point, point: Point) -> Bool {
   width = right.earnings - left.earnings
