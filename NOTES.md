@@ -1,22 +1,5 @@
 # Notes
 
-## Open questions for the owner
-SPEC.md is silent on these. Each says what the program does for now.
-
-- **Should a chart that ends right at a cliff warn of it?** It doesn't. With `chart $0 to $3,000`
-  and `cutoff over $3,000`, the loss starts a cent past the chart. The jump is drawn and listed, but
-  nothing is shaded, and it may say "No raise on this chart loses money." It could instead add a
-  warning, or mark a range as running off.
-- **How does the office round?** The copayment and the reductions are added exactly, and the total
-  is rounded once, to the nearest cent, with half a cent going up. Rounding each rule by itself
-  would make many one-cent cliffs, wherever two rules ticked up together.
-- **Does anything but childcare count?** No. Money left is earnings less what the family pays for
-  care, and the rules test those same earnings. Taxes, other benefits and other income are left out.
-- **Can a copayment be more than the price of care?** No. The family would leave the program and
-  pay the price, so that's the most that it's charged.
-- **Is matching the earlier best enough to end a range?** Yes. A raise that leaves a family with
-  exactly what it had isn't a loss.
-
 ## Rules that must always hold
 1. A bracket or a cutoff takes effect at its exact cent, on the side that its rule gives.
 2. A family never pays more than its care costs, and never less than nothing.
@@ -26,23 +9,36 @@ SPEC.md is silent on these. Each says what the program does for now.
 5. A jump is never drawn as a slope. Its closed dot is what the family really keeps at that amount,
    and its open dot is the other side.
 6. A mistake in the rules is refused, with its line. It's never guessed at or skipped.
+7. The "Past this chart" warning appears if, and only if, some one-cent raise to earnings past the
+   chart's end, up to $999,999,999.99, loses money. It names the first such raise exactly.
+8. The report and the SVG give the same warning for the same household and schedule.
 
 ## Other rules that a user would notice
+- The copayment and the reductions are added exactly, and the total is rounded once, to the nearest
+  cent, with half a cent going up.
+- Only childcare counts against earnings, and the rules test those same earnings. Taxes, other
+  benefits and other income are left out.
+- A copayment that comes to more than the price of care is charged as the price.
+- Matching the earlier best ends a range. A raise that leaves exactly as much isn't a loss.
 - Earnings are whole cents. Below a `from` threshold, the earlier best is what's kept one cent under
   it, and not the open dot.
 - The earlier best is counted from $0, even if the chart starts higher. A range that began before
-  the chart is marked "starts off the chart".
+  the chart is marked "starts off the chart". Nothing is said of one that ends below the chart's
+  start.
 - For a range that runs off the chart, the worst loss is the worst as far as the chart goes, and is
   given as "at least" that much.
 - A second cliff that comes before the best is regained belongs to the same range.
+- The warning is a line of its own, directly under the loss ranges or "No raise on this chart loses
+  money." In the SVG it's at least as easy to see as that sentence, even with the largest amounts.
 - A threshold whose two sides leave the same amount has no dots.
 - A household's two plots share one scale. Different households may not.
 - A schedule that has `for` lines must have all its rules under them, with no size covered twice,
   and must cover every sample household.
 - A schedule with no subsidy is written `cutoff from $0`.
 - A name takes the rest of its line, even a `#` or words that look like a rule.
-- The rules file has to be UTF-8. Any other is refused as a whole, with no line number.
+- The rules file has to be UTF-8. Any other isn't decoded, and is refused as a whole, with no line
+  number.
 - Lines end with LF or CR LF. A comment that goes on past any other kind of line break is refused.
 - Only the first mistake that's found is reported, and nothing is saved. Each line is read by itself
-  first, so one that can't be read is found before earlier lines that don't fit together.
+  first, so one that can't be read may be reported ahead of earlier lines that don't fit together.
 - The output is refused if it would overwrite the rules file.
