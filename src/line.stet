@@ -1,7 +1,7 @@
 // The line of money left after childcare, in exact cents and ready to draw or list.
 import ./fees { Budget, Rules, Tier, is_straight, left_under, money_left, tier_of }
 import ./losses { Loss, beats_all_lower, is_exact, is_shaded }
-import ./money { Cents }
+import ./money { Cents, max_cents }
 
 part specs/line, proofs/line
 
@@ -17,7 +17,14 @@ pub data Run { points: List<Point> }
 // leave `before`, and this one would leave `after`.
 pub data Jump { tier: Tier, before: Int, after: Int }
 
-pub data Line { runs: List<Run>, jumps: List<Jump>, losses: List<Loss> }
+pub data Raise { from: Cents, to: Cents }
+
+pub data Line {
+  runs: List<Run>,
+  jumps: List<Jump>,
+  losses: List<Loss>,
+  drop_past_end: Raise?,  // the first one-cent raise past the chart's end that loses money
+}
 
 // The closed dot: what the household really keeps at the threshold's amount.
 pub fn Jump.closed(self) -> Int {
@@ -60,7 +67,12 @@ pub fn Line.new(budget: Budget, span: Span) -> Line {
   runs = runs_on(budget, span)
   proof runs_show_all(runs, budget, span)
   proof runs_cross_nothing(runs, budget, span)
-  Line { runs, jumps: jumps_on(budget, span), losses: losses_on(budget, span) }
+  Line {
+    runs,
+    jumps: jumps_on(budget, span),
+    losses: losses_on(budget, span),
+    drop_past_end: drop_past(budget, span),
+  }
 }
 
 fn runs_on(budget: Budget, span: Span) -> List<Run> {
@@ -109,6 +121,12 @@ fn losses_on(budget: Budget, span: Span) -> List<Loss> {
   found = losses.find(budget, span.last)
   proof filter_keeps_order(found, span)
   found.filter(loss => loss.last >= span.first)
+}
+
+// Looks as far as any chart could show.
+fn drop_past(budget: Budget, span: Span) -> Raise? {
+  to = try losses.first_drop(budget, span.last, max_cents)
+  Raise { from: to - 1, to }
 }
 
 // Returns none if the threshold is off the chart, or the two tiers meet there.

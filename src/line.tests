@@ -1,5 +1,7 @@
-import ./fees { Copay }
-import ./samples { Drawn, Earnings, bracket, budget_of, cutoff, flat, model_kept, percent }
+import ./fees { Copay, Reduction }
+import ./samples {
+  Drawn, Earnings, bracket, budget_of, cutoff, flat, model_drop_past, model_kept, percent,
+}
 
 const chart = Span { first: 0, last: 6000_00 }
 
@@ -39,12 +41,51 @@ test "a range that began left of the chart keeps its earlier best" {
   expect Line(budget, Span { first: 3800_00, last: 6000_00 }).losses.is_empty()
 }
 
-// NOTES.md asks the owner about this.
 test "a cliff just over the chart's last cent is a jump, but has no range" {
   budget = budget_of(900_00, [flat(:from, 0, 100_00), cutoff(:over, 3000_00)])
   line = Line(budget, Span { first: 0, last: 3000_00 })
   expect dots(line) == [(3000_00, 2900_00, 2100_00)]
   expect line.losses.is_empty()
+  expect line.drop_past_end == Raise { from: 3000_00, to: 3000_01 }
+}
+
+// Where the first drop lands, past a chart that ends at `last`.
+fn drop_after(last: Cents, budget: Budget) -> Int? {
+  Line(budget, Span { first: 0, last }).drop_past_end.map(raise => Int(raise.to))
+}
+
+test "only the first drop past the end counts, and not one on the chart's last cent" {
+  tiers = [flat(:from, 0, 0), flat(:from, 3000_00, 100_00), cutoff(:from, 3050_00)]
+  expect drop_after(2999_99, budget_of(900_00, tiers)) == 3000_00
+  expect drop_after(3000_00, budget_of(900_00, tiers)) == 3050_00
+  expect drop_after(3050_00, budget_of(900_00, tiers)) is none
+}
+
+test "a slope that's barely over 100% drops where its rounding first takes two cents" {
+  budget = budget_of(90_000_00, [flat(:from, 0, 0)], [Reduction { rate: 1_000_001, start: 0 }])
+  expect drop_after(3000_00, budget) == 5000_00
+  expect drop_after(5000_00, budget) == 15_000_00
+}
+
+test "the search for a drop goes as far as a chart can, and no further" {
+  most = 999_999_999_99
+  from = budget_of(900_00, [flat(:from, 0, 0), cutoff(:from, most)])
+  expect drop_after(each(1, most - 1), from) == most
+  expect drop_after(most, from) is none
+
+  over = budget_of(900_00, [flat(:from, 0, 0), cutoff(:over, most)])
+  expect drop_after(each(1, most - 1, most), over) is none
+}
+
+test "the drop past the end matches a walk over every cent" (
+  drawn: Drawn,
+  first: Earnings,
+  width: Earnings,
+) {
+  budget = drawn.budget()
+  span = Span { first, last: first + width + 1 }
+  expect Line(budget, span).drop_past_end
+    == model_drop_past(budget, span.last).map(to => Raise { from: to - 1, to })
 }
 
 // Whether the straight line between two points passes within a cent of this one.

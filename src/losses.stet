@@ -71,7 +71,7 @@ pub fn find(budget: Budget, limit: Cents) -> List<Loss> {
 }
 
 // Returns the first earnings above `start` that leave less than the cent before them does.
-fn first_drop(budget: Budget, start: Cents, limit: Cents) -> Cents? {
+pub fn first_drop(budget: Budget, start: Cents, limit: Cents) -> Cents? {
   require start <= limit
   claim match result {
     some(drop) => start < drop <= limit

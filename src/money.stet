@@ -3,8 +3,10 @@
 type Dollars = Decimal(2)
 type Percent = Decimal(4)
 
+pub const max_cents = 99_999_999_999
+
 // An amount in the rules. It's under a billion dollars, so that the arithmetic on it stays exact.
-pub type Cents = Int where 0 <= it <= 99_999_999_999
+pub type Cents = Int where 0 <= it <= max_cents
 
 // A share of an amount, in millionths, from 0% to 1,000%.
 pub type Rate = Int where 0 <= it <= 10_000_000

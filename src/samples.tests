@@ -99,3 +99,18 @@ pub fn model_kept(budget: Budget, earnings: Int) -> Int {
   cents = millionths / 1_000_000 + if millionths % 1_000_000 >= 500_000 { 1 } else { 0 }
   if cents > price { earnings - price } else { earnings - cents }
 }
+
+// The lowest earnings above `end` that leave less than one cent lower does, by trying every cent.
+pub fn model_drop_past(budget: Budget, end: Int) -> Int? {
+  // Past the last amount in the rules, the payment grows at one rate. A rate of 100% or less loses
+  // nothing, and a higher one adds a cent or more each time, until it stops at the price.
+  var settled = end
+  for tier in budget.rules.tiers { settled = max(settled, tier.start.amount) }
+  for each in budget.rules.reductions { settled = max(settled, each.end else each.start) }
+
+  for earnings in end + 1..=min(settled + budget.household.price + 2, 999_999_999_99) {
+    if model_kept(budget, earnings) < model_kept(budget, earnings - 1) { return earnings }
+  }
+
+  none
+}
