@@ -1,5 +1,6 @@
 import ./findings { Row, expected_rows, with_ties_settled }
 import ./offices { Scale, dollars, office, short_scales }
+import ./report
 import ./viewer { Half, Panel, Place, is_near }
 
 const rules = """
@@ -193,4 +194,23 @@ test "the words around each plot match a walk over every cent" (seed: Int) {
       right,
     )
   }
+}
+
+// A walk over every cent is too slow for the larger scales, but the two can still be compared.
+test "the picture and the report give each plot the same warning" (seed: Int, scale: Scale) {
+  shown = plan.read(office(seed, scale).text())
+  picture = viewer.read(draw(shown))
+  var drawn = List<Text>()
+  for row in 0..shown.samples.size {
+    for half in Half.all {
+      drawn.extend(picture.panel(row, half).rows().map(cells => cells[0]))
+    }
+  }
+
+  expect labels_and_warnings(drawn)
+    == labels_and_warnings(report.write(shown).lines().map(words => Text(words.trim())))
+}
+
+fn labels_and_warnings(lines: [Text]) -> List<Text> {
+  lines.filter(words => ["Family", "Old:", "New:", "Past"].any(start => words.starts_with(start)))
 }

@@ -2,10 +2,10 @@
 import ./chart
 import ./fees { Side }
 import ./offices { Scale, dollars, office }
-import ./painter { Canvas, white }
+import ./painter { Canvas, fill_of, white }
 import ./plan
 import ./samples { Earnings }
-import ./viewer { Picture, Place, Shape }
+import ./viewer { Half, Picture, Place, Shape }
 
 // The widths of ' ' to '~' in Helvetica and Arial, in thousandths of the font's size.
 const regular_widths: [Int; 95] = [
@@ -107,6 +107,30 @@ test "the labels stay apart at any size of amount, however narrow the chart" {
   first = 8 * Int(10).pow(each(0..=10))
   span = "{dollars(first)} to {dollars(first + each(1, 5, 8, 16, 40, 250, 500, 800, 8000_00))}"
   expect crowded(picture_of(rules.replace("$0 to $6,000", span).replace("$900", "$0"))) == []
+}
+
+test "the warning is as large and bold as the all-clear, and in its column, at any amount" {
+  cutoff = "cutoff from {dollars(each(6000_01, 100_000_00, 999_999_999_99))}"
+  picture = picture_of(
+    rules
+      .replace("cutoff over $3,000", "bracket over $3,000 copay $200\n{cutoff}")
+      .replace("copay $50", "copay $50\n{cutoff}")
+  )
+  expect crowded(picture) == []
+
+  all_clear = picture.shapes.first_where(shape => shape.words.starts_with("No raise"))
+    else panic("the new schedule has no range")
+  for half in Half.all {
+    panel = picture.panel(0, half)
+    [warning] = panel.shapes.filter(shape => shape.words.starts_with("Past this chart"))
+      else panic("each schedule has one warning")
+    expect warning.number("font-size") >= all_clear.number("font-size")
+    expect warning.is("bold") and fill_of(warning, picture.style).lightness() < 100.0
+
+    above = if half == :left { "Loss range" } else { all_clear.words }
+    expect panel.shapes.any(shape => shape.words == above and shape.place().x == warning.place().x)
+    expect extent_of(warning).right < panel.bottom_right.x
+  }
 }
 
 // The words and the arrow that mark a range as going off the chart.

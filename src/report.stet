@@ -24,6 +24,7 @@ fn findings(label: Str, traced: Line) -> Text {
     text.add(indented(wording.loss_table(traced.losses)))
   }
 
+  if traced.drop_past_end is some(drop) { text.add("    {wording.warning(drop)}\n") }
   if not traced.jumps.is_empty() { text.add("\n{indented(wording.jump_table(traced.jumps))}") }
   text
 }

@@ -1,12 +1,16 @@
 // The sentences and tables that the report and the chart share.
 import ./fees { Household }
-import ./line { Jump, Span }
+import ./line { Jump, Raise, Span }
 import ./losses { Loss }
 import ./money { exact }
 import ./plan { Plan }
 import ./statement { Period }
 
 pub const no_losses = "No raise on this chart loses money."
+
+pub fn warning(drop: Raise) -> Text {
+  "Past this chart, a raise from {exact(drop.from)} to {exact(drop.to)} loses money."
+}
 
 pub fn old_label(shown: Plan) -> Text { "Old: {shown.old_name}" }
 
