@@ -29,3 +29,23 @@ expect_count report '^ *501  *\$999,999,999.99  *off the chart ' 1
 expect_count chart.svg '<g><title>Up to .* worse off' 20501
 expect_count chart.svg '>runs off the chart<' 1
 "$PROGRAM" rules | cmp - chart.svg
+
+# On the narrowest chart, the warning has to be found past 20,000 harmless brackets, or 500 slopes.
+awk 'BEGIN {
+  print "chart $0 to $0.01"
+  print "old schedule Steps\nbracket from 0 copay 0"
+  for (i = 1; i <= 20000; i++) printf "bracket over %d copay %.2f\n", i * 40000, i / 100
+  print "cutoff from $999,999,999.99"
+  print "new schedule Slopes\nbracket from 0 copay 0"
+  for (i = 1; i <= 500; i++)
+    printf "reduce by 100%% of income over %d up to %d\n", i * 1000000, i * 1000000 + 1000
+  print "cutoff over $900,000,000"
+  print "household Large\npeople 4\nchildren 2\nprice $999,999,999.99"
+}' > narrow
+
+"$PROGRAM" narrow --report > report
+"$PROGRAM" narrow -o chart.svg
+for output in report chart.svg; do
+  expect_count $output 'Past this chart, a raise from \$999,999,999.98 to \$999,999,999.99 ' 1
+  expect_count $output 'Past this chart, a raise from \$900,000,000.00 to \$900,000,000.01 ' 1
+done
