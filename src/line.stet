@@ -1,5 +1,5 @@
 // The line of money left after childcare, in exact cents and ready to draw or list.
-import ./fees { Budget, Rules, Tier, is_straight, left_under, money_left, tier_of }
+import ./fees { Budget, Rules, Tier, is_straight, left_under, money_left, never_falls, tier_of }
 import ./losses { Loss, beats_all_lower, is_exact, is_shaded }
 import ./money { Cents, max_cents }
 
@@ -40,6 +40,7 @@ pub fn Line.new(budget: Budget, span: Span) -> Line {
   claim are_the_runs(result.runs, budget, span)
   claim are_the_jumps(result.jumps, budget, span)
   claim are_the_losses(result.losses, budget, span)
+  claim is_the_drop_past(result.drop_past_end, budget, span)
 
   // Whatever a family earns, it can find what it keeps on the line.
   claim every earnings in span.first..=span.last {
@@ -53,6 +54,12 @@ pub fn Line.new(budget: Budget, span: Span) -> Line {
         and every earnings in loss.first..at { money_left(budget, earnings) < loss.best }
       none => every earnings in loss.first..=span.last { money_left(budget, earnings) < loss.best }
     }
+  }
+
+  // Moving a cliff off the chart can't hide it. With no range and no warning, a family that's on
+  // the chart or above it loses nothing by a raise of any size.
+  claim if result.losses.is_empty() and result.drop_past_end is none {
+    never_falls(budget, span.first, 999_999_999_99)
   }
 
   // No jump can look like a slope.
@@ -125,6 +132,8 @@ fn losses_on(budget: Budget, span: Span) -> List<Loss> {
 
 // Looks as far as any chart could show.
 fn drop_past(budget: Budget, span: Span) -> Raise? {
+  claim is_the_drop_past(result, budget, span)
+
   to = try losses.first_drop(budget, span.last, max_cents)
   Raise { from: to - 1, to }
 }

@@ -135,3 +135,20 @@ spec fn are_the_losses(ranges: [Loss], budget: Budget, span: Span) -> Bool {
       is_shaded(ranges, earnings) == not beats_all_lower(budget, earnings)
     }
 }
+
+// These earnings leave less than one cent lower does.
+spec fn is_drop(budget: Budget, earnings: Int) -> Bool {
+  money_left(budget, earnings) < money_left(budget, earnings - 1)
+}
+
+// This is the first one-cent raise to earnings past the chart's end that loses money. It's none
+// just when there isn't one, up to the most that a chart can show.
+spec fn is_the_drop_past(found: Raise?, budget: Budget, span: Span) -> Bool {
+  match found {
+    some(raise) => span.last < raise.to <= 999_999_999_99
+      and raise.from == raise.to - 1
+      and is_drop(budget, raise.to)
+      and every earnings in span.last + 1..raise.to { not is_drop(budget, earnings) }
+    none => every earnings in span.last + 1..=999_999_999_99 { not is_drop(budget, earnings) }
+  }
+}
