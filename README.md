@@ -12,6 +12,18 @@ of earnings where earning less would leave more, and lists the ranges and jumps 
 
 It exits with 1 for a mistake in the rules, and with 2 for a bad option or a file that it can't use.
 
+## A loss past the chart's end
+Only losses on the chart are shaded. If a one-cent raise to earnings past its end would lose money,
+the report and the SVG both warn of it, under that household's loss ranges for that schedule:
+
+    Past this chart, a raise from $3,000.00 to $3,000.01 loses money.
+
+The cause may be a bracket, a cutoff, or reductions that take more than a raise gives. The search
+goes as far as $999,999,999.99, and only the first such raise is named. A range that runs off the
+chart gets a warning only if there's a further drop past the end.
+
+**To see the loss, raise the chart's end** above the amounts in the warning.
+
 ## Writing the rules
 A rules file has the chart's settings, an old and a new schedule, and one or more households.
 
@@ -38,7 +50,7 @@ A rules file has the chart's settings, an old and a new schedule, and one or mor
 |-|-|
 | `title …` | The chart's heading. It's optional. |
 | `period month` | Whether all amounts are for a `week`, a `month` (the default) or a `year`. |
-| `chart $0 to $6,000` | The earnings to show. Narrow them to see small jumps. End them above the last cutoff, since a loss that starts past the chart isn't shaded. |
+| `chart $0 to $6,000` | The earnings to show. Narrow them to see small jumps. End them above the last cutoff, since a loss that starts past the chart gets a warning but isn't shaded. |
 | `bracket from $2,000 copay …` | Applies at $2,000.00 and up, until the next bracket. The first is `from $0`, and the rest rise. |
 | `bracket over $2,000 copay …` | The same, but $2,000.00 itself stays in the bracket below. |
 | `copay …` | Any of `$20`, `$100 per child`, `7% of income` and `10% of price`, joined by `+`. |
@@ -51,7 +63,7 @@ A line that begins with `#` is a comment, and indents don't matter. Amounts are 
 under a billion dollars. Percentages have up to four places, and go up to 1,000%.
 
 Money left is earnings less what the family pays for care. Taxes and other benefits aren't counted.
-NOTES.md has the choices, such as rounding, that an office should confirm.
+NOTES.md has the other rules, such as how the payment is rounded.
 
 ## What's proved and what's tested
 **Proved,** for any rules once they're read, and any earnings on the chart:
@@ -66,20 +78,29 @@ NOTES.md has the choices, such as rounding, that an office should confirm.
 - A threshold on the chart is listed as a jump, once and in order, just when its two sides differ.
   The closed dot's amount is what the family really keeps there, and the open dot's is the other
   side.
+- Past the chart's end, up to $999,999,999.99, a raise is found for the warning just when some
+  one-cent raise there loses money. It's the first of them, and both its amounts are exact. With no
+  loss range and no such raise, no raise of any size loses money from the chart's start to that
+  limit.
 - Working all that out always finishes, with no overflow or other panic. That says nothing of how
-  much time or memory it takes. The time grows with the square of the number of reductions.
+  much time or memory it takes. The time grows with the square of the number of reductions, even
+  those past the chart's end.
 
 It's also proved that nothing is saved unless the reader has accepted the whole rules file, and the
 output was found not to be that same file.
 
-The proofs about amounts start after the file is read, and stop at the line's corners, jumps and
-ranges in cents (`Line.new` in src/line.stet). What comes before and after that is **only tested:**
+The proofs about amounts start after the file is read, and stop at the line's corners, jumps, ranges
+and the warning's raise, in cents (`Line.new` in src/line.stet). What comes before and after that is
+**only tested:**
 - **Reading the file.** Generated files, with amounts up to the largest, have to be read as they
   were meant, with each household given its size's rules. With a wrong, extra or missing word
   in any line but a name or a comment, they have to be refused at that line.
 - **The printed amounts.** On generated files whose charts are a few dollars wide, the report and
   the SVG's tables are compared with a plain model that tries every cent. A worst loss has to be true
   of its whole range, even one that goes on past the chart, or else say "at least".
+- **The printed warning.** It's compared with that model too. On generated charts of any width, the
+  report and the SVG have to give the same one. In the SVG it has to be bold, as large as "No raise
+  on this chart loses money.", and inside its column, even with the largest amounts.
 - **The picture.** On generated files and the example, each line, dot, band and arrow has to be where
   the SVG's own axis labels say. A small painter in the tests applies its style sheet, to check that
   open dots are hollow, closed dots are solid, and each shade covers what it should. Going by
