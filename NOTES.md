@@ -7,11 +7,17 @@
 4. A shaded range ends at the first cent where the family regains its earlier best. If that isn't
    on the chart, the range is marked as running off it.
 5. A jump is never drawn as a slope. Its closed dot is what the family really keeps at that amount,
-   and its open dot is the other side.
+   and its open dot is the other side. In the plot of the change, the closed dot is the real change,
+   and each side that differs from it has an open dot.
 6. A mistake in the rules is refused, with its line. It's never guessed at or skipped.
 7. The "Past this chart" warning appears if, and only if, some one-cent raise to earnings past the
    chart's end, up to $999,999,999.99, loses money. It names the first such raise exactly.
 8. The report and the SVG give the same warning for the same household and schedule.
+9. At every cent of a "more" range the family really pays more under the new schedule, and at every
+   cent of a "less" range it really pays less. Everywhere else its two payments are at most one cent
+   apart.
+10. Each "more" or "less" range starts and ends at its exact cent, and the report and the SVG list
+    the same ones.
 
 ## Other rules that a user would notice
 - The copayment and the reductions are added exactly, and the total is rounded once, to the nearest
@@ -31,7 +37,15 @@
 - The warning is a line of its own, directly under the loss ranges or "No raise on this chart loses
   money." In the SVG it's at least as easy to see as that sentence, even with the largest amounts.
 - A threshold whose two sides leave the same amount has no dots.
-- A household's two plots share one scale. Different households may not.
+- A household's two plots share one scale. Different households may not. The plot of the change has
+  its own, which includes $0, and it's drawn even if nothing changes.
+- The plot of the change goes by the rounded payments. So a threshold has dots just when a side
+  differs by a whole cent after rounding, even outside a "more" or "less" range.
+- `over $1,999.99` in one schedule and `from $2,000` in the other start at the same cent, so the
+  plot of the change has one jump for both, or none if the payments jump alike. It's at the `from`
+  amount, unless that's past the chart's end.
+- A "more" or "less" band goes from the range's first cent on the chart to its last. One that would
+  be too thin to see is widened.
 - A schedule that has `for` lines must have all its rules under them, with no size covered twice,
   and must cover every sample household.
 - A schedule with no subsidy is written `cutoff from $0`.
