@@ -160,6 +160,14 @@ pub fn Budget.kept(self, earnings: Cents) -> Int {
   @kept_in(@rules.tier_at(earnings), earnings)
 }
 
+// What the household pays for its care, in whole cents.
+pub fn Budget.payment(self, earnings: Cents) -> Int { earnings - @kept(earnings) }
+
+// The payment before it's rounded, in millionths of a cent.
+pub fn Budget.exact_payment(self, earnings: Cents) -> Int {
+  Int(min(@exact_charge(@rules.tier_at(earnings), earnings), i128(@household.price) * whole))
+}
+
 // How fast the exact charge grows just above these earnings, in millionths of a cent for each cent.
 fn Budget.rate_above(self, tier: Size, earnings: Cents) -> i128 {
   require tier < @rules.tiers.size

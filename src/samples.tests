@@ -77,14 +77,15 @@ pub fn Drawn.budget(self) -> Budget {
   budget_of(@price, tiers, reductions)
 }
 
-// Follows the rules as a caseworker would, and calls none of the program's code.
-pub fn model_kept(budget: Budget, earnings: Int) -> Int {
+// Follows the rules as a caseworker would, and calls none of the program's code. The charge is in
+// millionths of a cent, and may be more than the price.
+pub fn model_charge(budget: Budget, earnings: Int) -> Int {
   price = budget.household.price
   var millionths = 0
   for tier in budget.rules.tiers {
     amount = tier.start.amount
     if earnings < amount or (earnings == amount and tier.start.side == :over) { continue }
-    :copay(copay) = tier.charge else return earnings - price
+    :copay(copay) = tier.charge else return price * 1_000_000
     millionths = (copay.flat + copay.per_child * budget.household.children) * 1_000_000
     millionths += copay.of_income * earnings + copay.of_price * price
   }
@@ -96,6 +97,12 @@ pub fn model_kept(budget: Budget, earnings: Int) -> Int {
     }
   }
 
+  millionths
+}
+
+pub fn model_kept(budget: Budget, earnings: Int) -> Int {
+  price = budget.household.price
+  millionths = model_charge(budget, earnings)
   cents = millionths / 1_000_000 + if millionths % 1_000_000 >= 500_000 { 1 } else { 0 }
   if cents > price { earnings - price } else { earnings - cents }
 }

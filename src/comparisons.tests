@@ -1,0 +1,47 @@
+// A slow model of how a household's two payments compare. It calls none of the program's code.
+import ./changes { Change, Pays }
+import ./fees { Budget }
+import ./plan { Sample }
+import ./samples { model_charge, model_kept }
+
+pub const most = 999_999_999_99
+
+fn held_to_price(budget: Budget, earnings: Int) -> Int {
+  min(model_charge(budget, earnings), budget.household.price * 1_000_000)
+}
+
+// New less old before rounding, in millionths of a cent.
+pub fn model_gap(sample: Sample, earnings: Int) -> Int {
+  held_to_price(sample.under_new, earnings) - held_to_price(sample.under_old, earnings)
+}
+
+pub fn model_pays(sample: Sample, earnings: Int) -> Pays? {
+  gap = model_gap(sample, earnings)
+  if gap.abs() < 1_000_000 { none } else if gap > 0 { :more } else { :less }
+}
+
+// New less old, as they're really paid.
+pub fn model_change(sample: Sample, earnings: Int) -> Int {
+  model_kept(sample.under_old, earnings) - model_kept(sample.under_new, earnings)
+}
+
+// The ranges from $0 through `limit`, by trying every cent.
+pub fn model_changes(sample: Sample, limit: Int) -> List<Change> {
+  var found = List<Change>()
+  for run in List
+      .filled_by(limit + 1, cent => Int(cent))
+      .chunks_by(earnings => model_pays(sample, earnings)) {
+    pays = model_pays(sample, run[0]) else continue
+    largest_at = run.sorted_by(earnings => (-model_gap(sample, earnings).abs(), earnings))[0]
+    found.push(Change {
+      pays,
+      first: run[0],
+      last: run[run.size - 1],
+      largest_at,
+      old_payment: largest_at - model_kept(sample.under_old, largest_at),
+      new_payment: largest_at - model_kept(sample.under_new, largest_at),
+    })
+  }
+
+  found
+}
