@@ -1,6 +1,7 @@
 // A slow model of how a household's two payments compare. It calls none of the program's code.
 import ./changes { Change, Pays }
 import ./fees { Budget }
+import ./offices { dollars }
 import ./plan { Sample }
 import ./samples { model_charge, model_kept }
 
@@ -44,4 +45,28 @@ pub fn model_changes(sample: Sample, limit: Int) -> List<Change> {
   }
 
   found
+}
+
+// The heading, and the table or the sentence, that should be printed for these ranges.
+pub fn change_rows(ranges: [Change]) -> List<List<Text>> {
+  var rows: List<List<Text>> = [["Change from old to new, at all earnings"]]
+  if ranges.is_empty() { return rows + [["No payment changes, apart from rounding."]] }
+
+  rows.push([
+    "Family pays", "From", "Through", "Largest at", "Old payment", "New payment", "Change",
+  ])
+  for range in ranges {
+    (word, sign) = if range.pays == :more { ("more", "+") } else { ("less", "-") }
+    rows.push([
+      word,
+      dollars(range.first),
+      if range.last == most { "no end" } else { dollars(range.last) },
+      dollars(range.largest_at),
+      dollars(range.old_payment),
+      dollars(range.new_payment),
+      sign + dollars((range.new_payment - range.old_payment).abs()),
+    ])
+  }
+
+  rows
 }

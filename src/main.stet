@@ -11,6 +11,7 @@ data Options {
   rules: cli.File,  // the schedules and the sample households
   out: cli.File?,   // save to this file instead of printing
   report: Bool,     // list the exact amounts as text, in place of the SVG
+  changes: Bool,    // also show where each household pays more or less than before
 }
 
 Options is cli.Cli { rules as "RULES", out as "-o --out FILE" }
@@ -22,7 +23,7 @@ fn run(options: Options) {
   shown = plan.read(io.read_text(rules))
   if options.out is some(out) and io.is_same_file(rules, out.path()) { fail WouldOverwriteRules {} }
 
-  output = if options.report { report.write(shown) } else { chart.draw(shown) }
+  output = if options.report { report.write(shown, options.changes) } else { chart.draw(shown) }
   io.save_or_print(options.out?.path(), add => add(output))
 }
 

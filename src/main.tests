@@ -1,5 +1,7 @@
 // These tests run the real main on a simulated machine.
 import server/scenarios { CommandResult, read_file, run_command }
+import ./changes
+import ./comparisons { change_rows }
 import ./findings { Row, expected_rows, with_ties_settled }
 import ./offices { dollars, office, short_scales }
 
@@ -61,6 +63,21 @@ test "the report is printed or saved" with scenarios {
   })
 }
 
+test "--changes adds a third part to the report" with scenarios {
+  part = """
+
+      Change from old to new, at all earnings
+        Family pays     From    Through  Largest at  Old payment  New payment    Change
+        less           $0.00    $399.80       $0.00       $20.00        $0.00   -$20.00
+        less         $400.01  $4,999.80     $900.00      $250.00       $45.00  -$205.00
+
+    """
+  with_tool(() => {
+    expect run_command("fees --report --changes")
+      == CommandResult { stdout: expected_report + part }
+  })
+}
+
 test "the chart is printed or saved" with scenarios {
   with_tool(() => {
     printed = run_command("fees").stdout
@@ -96,7 +113,7 @@ fn rows_of(printed: Str) -> List<Row> {
     .filter(row => not row.is_empty())
 }
 
-fn report_for(meant: plan.Plan) -> List<Row> {
+fn report_for(meant: plan.Plan, with_changes: Bool = false) -> List<Row> {
   span = meant.span
   period = meant.period.name
   var rows: List<Row> = [
@@ -115,6 +132,7 @@ fn report_for(meant: plan.Plan) -> List<Row> {
     rows.extend(expected_rows(sample.under_old, span))
     rows.push(["New: {meant.new_name}"])
     rows.extend(expected_rows(sample.under_new, span))
+    if with_changes { rows.extend(change_rows(changes.find(sample))) }
   }
 
   rows
@@ -130,5 +148,14 @@ test "the report on a generated file matches a walk over every cent" (seed: Int)
       printed = rows_of(outcome.stdout)
       expect printed == with_ties_settled(report_for(written.plan), printed)
     }
+  })
+}
+
+test "with --changes, each household's ranges follow its new schedule" (seed: Int) with scenarios {
+  with_tool(() => {
+    written = office(seed, short_scales[seed.floor_mod(short_scales.size)])
+    scenarios.write_file("office", written.text())
+    printed = rows_of(run_command("office --report --changes").stdout)
+    expect printed == with_ties_settled(report_for(written.plan, with_changes: true), printed)
   })
 }

@@ -1,12 +1,15 @@
 // The sentences and tables that the report and the chart share.
+import ./changes { Change }
 import ./fees { Household }
 import ./line { Jump, Raise, Span }
 import ./losses { Loss }
-import ./money { exact }
+import ./money { exact, max_cents }
 import ./plan { Plan }
 import ./statement { Period }
 
 pub const no_losses = "No raise on this chart loses money."
+pub const no_changes = "No payment changes, apart from rounding."
+pub const changes_label = "Change from old to new, at all earnings"
 
 pub fn warning(drop: Raise) -> Text {
   "Past this chart, a raise from {exact(drop.from)} to {exact(drop.to)} loses money."
@@ -62,12 +65,35 @@ pub fn loss_table(ranges: [Loss]) -> List<List<Text>> {
 pub fn jump_table(jumps: [Jump]) -> List<List<Text>> {
   var rows: List<List<Text>> = [["Jump", "Closed dot", "Open dot", "Change"]]
   for jump in jumps {
-    change = jump.after - jump.before
-    sign = if change > 0 { "+" } else { "" }
-    rows.push([rule(jump), exact(jump.closed()), exact(jump.open()), "{sign}{exact(change)}"])
+    change = signed(jump.after - jump.before)
+    rows.push([rule(jump), exact(jump.closed()), exact(jump.open()), change])
   }
 
   rows
+}
+
+// A row of headings, and then a row for each range.
+pub fn change_table(ranges: [Change]) -> List<List<Text>> {
+  var rows: List<List<Text>> = [
+    ["Family pays", "From", "Through", "Largest at", "Old payment", "New payment", "Change"],
+  ]
+  for range in ranges {
+    rows.push([
+      range.pays.name,
+      exact(range.first),
+      if range.last == max_cents { "no end" } else { exact(range.last) },
+      exact(range.largest_at),
+      exact(range.old_payment),
+      exact(range.new_payment),
+      signed(range.new_payment - range.old_payment),
+    ])
+  }
+
+  rows
+}
+
+fn signed(change: Int) -> Text {
+  if change > 0 { "+{exact(change)}" } else { exact(change) }
 }
 
 // The rule that makes a jump, as in "Cutoff over $3,000.00".
