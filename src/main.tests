@@ -99,6 +99,31 @@ test "a mistake is reported with its line, and nothing is saved" with scenarios 
   })
 }
 
+test "a mistake is refused with --changes too" with scenarios {
+  mistaken = """
+    title The same amounts on the other side
+    period month
+    chart $0.00 to $2,500.00
+    old schedule Now
+      bracket from $0.00 copay $0
+      bracket from $2,000.00 copay $100.00
+      cutoff over $3,000.00
+    new schedule Proposed
+      bracket from $0.00 copay $0
+      bracket over $2,000.00 copay $100.00
+      cutoff from $1,000.00
+    household Parent
+      people 2
+      children 1
+      price $1,200.00
+    """
+  with_tool(() => {
+    scenarios.write_file("rules.txt", mistaken)
+    outcome = run_command("rules.txt --changes")
+    expect (outcome.exit_code, outcome.stdout) == (1, "") and outcome.stderr.contains("line 11")
+  })
+}
+
 test "the rules are never overwritten" with scenarios {
   with_tool(() => {
     expect run_command("fees -o ./fees") == refused(2, "the output would overwrite the rules")
