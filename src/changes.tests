@@ -1,11 +1,7 @@
 import ./comparisons { model_change, model_changes, model_gap, model_pays, most }
-import ./fees { Copay, Reduction, Tier }
+import ./fees { Copay, Reduction }
 import ./offices { Scale, office }
-import ./samples { Drawn, bracket, budget_of, cutoff, flat, percent }
-
-fn sample_of(before: [Tier], after: [Tier], price: Cents = 900_00) -> Sample {
-  Sample { under_old: budget_of(price, before), under_new: budget_of(price, after) }
-}
+import ./samples { Drawn, bracket, budget_of, cutoff, flat, percent, sample_of }
 
 // Each range's kind, its first and last cents, and where it's largest.
 fn outline(sample: Sample) -> List<(Pays, Int, Int, Int)> {

@@ -1,6 +1,6 @@
 // A slow model of how a household's two payments compare. It calls none of the program's code.
 import ./changes { Change, Pays }
-import ./fees { Budget }
+import ./fees { Budget, Rules, Threshold, Tier }
 import ./offices { dollars }
 import ./plan { Sample }
 import ./samples { model_charge, model_kept }
@@ -24,6 +24,20 @@ pub fn model_pays(sample: Sample, earnings: Int) -> Pays? {
 // New less old, as they're really paid.
 pub fn model_change(sample: Sample, earnings: Int) -> Int {
   model_kept(sample.under_old, earnings) - model_kept(sample.under_new, earnings)
+}
+
+// What the change would be at `earnings`, if the brackets that apply at `like` applied there.
+pub fn model_change_as(sample: Sample, like: Int, earnings: Int) -> Int {
+  model_kept(frozen_at(sample.under_old, like), earnings)
+    - model_kept(frozen_at(sample.under_new, like), earnings)
+}
+
+fn frozen_at(budget: Budget, like: Int) -> Budget {
+  reached = budget.rules.tiers.last_where(
+    tier => tier.start.amount < like or tier.start == Threshold { side: :from, amount: like }
+  ) else panic("the first tier is from $0")
+  only = Tier { start: Threshold { side: :from, amount: 0 }, charge: reached.charge }
+  Budget { ..budget, rules: Rules { ..budget.rules, tiers: [only] } }
 }
 
 // The ranges from $0 through `limit`, by trying every cent.

@@ -114,7 +114,8 @@ pub fn Threshold.first_cent(self) -> Int {
 }
 
 // Returns the position of the tier that these earnings are in.
-pub fn Rules.tier_at(self, earnings: Cents) -> Size {
+pub fn Rules.tier_at(self, earnings: Int) -> Size {
+  require earnings >= 0
   claim result == tier_of(@tiers, earnings)
 
   after = @tiers.partition_point(tier => tier.start.first_cent() <= earnings)

@@ -189,7 +189,7 @@ spec fn has_no_corner(budget: Budget, first: Int, last: Int) -> Bool {
 }
 
 // Returns the ends of the stretches from `left` to `right`, between which the line is straight.
-fn corners(budget: Budget, left: Cents, right: Cents) -> List<Cents> {
+pub fn corners(budget: Budget, left: Cents, right: Cents) -> List<Cents> {
   require left <= right
   claim every earnings in result { left <= earnings <= right }
   claim result.size > 0 and result[0] == left and result[result.size - 1] == right

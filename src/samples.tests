@@ -1,6 +1,7 @@
 // Budgets for the tests, and a slow model of what they leave a household.
 import ./fees { Budget, Copay, Household, Reduction, Rules, Side, Threshold, Tier }
 import ./money { Cents, Rate }
+import ./plan { Sample }
 
 pub fn percent(n: Int) -> Rate { n * 10_000 }
 
@@ -22,6 +23,10 @@ pub fn budget_of(price: Cents, tiers: [Tier], reductions: [Reduction] = []) -> B
     household: Household { name: "Sample", people: 3, children: 2, price },
     rules: Rules { tiers, reductions },
   }
+}
+
+pub fn sample_of(before: [Tier], after: [Tier], price: Cents = 900_00) -> Sample {
+  Sample { under_old: budget_of(price, before), under_new: budget_of(price, after) }
 }
 
 // Generated budgets use a few dollars, so that rules often meet and every cent can be tried.

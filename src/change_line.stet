@@ -1,0 +1,68 @@
+// The line of the change in payment, new less old, in whole cents and ready to draw.
+import ./fees { Threshold }
+import ./line { Span }
+import ./money { Cents }
+import ./plan { Sample }
+
+pub data Corner { earnings: Cents, change: Int }
+
+// A jump at a threshold's amount. `closed` is the real change there, and `open` has each side that
+// differs from it.
+pub data Dots { amount: Cents, closed: Int, open: List<Int> }
+
+// A run ends at each threshold of either schedule, so nothing joins the two sides of a jump.
+pub data ChangeLine { runs: List<List<Corner>>, jumps: List<Dots> }
+
+pub fn ChangeLine.new(sample: Sample, span: Span) -> ChangeLine {
+  breaks = thresholds_on(sample, span)
+  var runs = List<List<Corner>>(), left = span.first, first_cent = Int(span.first)
+  for threshold in breaks {
+    runs.push(run_of(sample, threshold.first_cent() - 1, left, threshold.amount))
+    left = threshold.amount
+    first_cent = threshold.first_cent()
+  }
+
+  runs.push(run_of(sample, first_cent, left, span.last))
+  jumps = breaks.chunks_by(threshold => threshold.amount).filter_map(here => dots_at(sample, here))
+  ChangeLine { runs, jumps }
+}
+
+// Returns both schedules' thresholds that are on the chart, in order. Two that start at the same
+// cent count as one, even "over $1.99" and "from $2", since nobody's earnings lie between them.
+fn thresholds_on(sample: Sample, span: Span) -> List<Threshold> {
+  var found = (sample.under_old.rules.tiers[1..] + sample.under_new.rules.tiers[1..])
+    .map(tier => tier.start)
+    .filter(start => span.first <= start.amount <= span.last)
+  found.sort_by(start => (start.first_cent(), -start.amount))
+  found.dedup_by(start => start.first_cent())
+  found
+}
+
+// The change at `earnings`, under the two tiers that apply at `within`.
+fn change_under(sample: Sample, within: Int, earnings: Cents) -> Int {
+  require within >= 0
+
+  sample.under_old.kept_in(sample.under_old.rules.tier_at(within), earnings)
+    - sample.under_new.kept_in(sample.under_new.rules.tier_at(within), earnings)
+}
+
+// The change bends wherever either payment does.
+fn run_of(sample: Sample, within: Int, left: Cents, right: Cents) -> List<Corner> {
+  var bends =
+    line.corners(sample.under_old, left, right) + line.corners(sample.under_new, left, right)
+  bends.sort()
+  bends.dedup()
+  bends.map(earnings => Corner { earnings, change: change_under(sample, within, earnings) })
+}
+
+// The thresholds have the same amount. Returns none if neither side of it differs.
+fn dots_at(sample: Sample, thresholds: [Threshold]) -> Dots? {
+  amount = thresholds[0].amount
+  closed = change_under(sample, amount, amount)
+  open = thresholds
+    .map(
+      each => change_under(sample, if each.side == :from { amount - 1 } else { amount + 1 }, amount)
+    )
+    .filter(change => change != closed)
+  if open.is_empty() { none } else { Dots { amount, closed, open } }
+}
