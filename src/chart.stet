@@ -1,18 +1,24 @@
-// Lays out the SVG: a row for each household, with the old schedule beside the new one.
+// Lays out the SVG: a row for each household, with the old schedule beside the new one, and
+// the change between them underneath if it's asked for.
 import markup
+import ./change_line { ChangeLine }
+import ./changes { Pays }
 import ./line { Line, Run }
+import ./money { exact }
 import ./plan { Plan, Sample }
 import ./plot { Heights, Plot }
 import ./svg { Frame, Spot }
 import ./wording
 
 const style: Html = embed "style.svg"
+const change_style: Html = embed "change_style.svg"
 
 const margin = 48.0
 const gutter = 48.0
 const column_width = 568.0
 const full_width = 2.0 * column_width + gutter
 const plot_height = 400.0
+const change_plot_height = 300.0
 
 // A column that's filled from the top down. `y` is how far it has got.
 type Column { left: F64, width: F64, y: F64, parts: List<Html> = [] }
@@ -24,12 +30,15 @@ fn Column.write(edit self, class: Str, size: F64, words: Str) {
   @parts.push(svg.text(class, @left, @y, words, fitted))
 }
 
-pub fn draw(shown: Plan) -> Text {
+pub fn draw(shown: Plan, with_changes: Bool = false) -> Text {
   var page = Column { left: margin, width: full_width, y: 20.0 }
   page.write("bold", 26.0, shown.title)
   page.write("quiet", 15.0, wording.scope(shown.span, shown.period))
-  page.add_legend()
-  for sample in shown.samples { page.add_sample(shown, sample) }
+  page.add_legend(legend(), per_row: 4)
+  for sample in shown.samples {
+    page.add_sample(shown, sample)
+    if with_changes { page.add_changes(shown, sample) }
+  }
 
   paper = Frame {
     left: 0.0,
@@ -40,20 +49,22 @@ pub fn draw(shown: Plan) -> Text {
 
   width = svg.number(paper.width)
   height = svg.number(paper.height)
+  styles: List<Html> = if with_changes { [style, change_style] } else { [style] }
   picture: Html = """
     <svg xmlns='http://www.w3.org/2000/svg' width='{width}' height='{height}' viewBox='0 0 {width} {height}'>
     <title>{shown.title}</title>
-    {style}{svg.rectangle("paper", paper)}{page.parts}</svg>
+    {styles}{svg.rectangle("paper", paper)}{page.parts}</svg>
 
     """
   picture.xml()
 }
 
-// The legend's symbols are drawn around the origin.
+// A legend's symbols are drawn around the origin.
+const origin = Spot { x: 0.0, y: 0.0 }
+const swatch = Frame { left: -10.0, top: -7.0, width: 20.0, height: 14.0 }
+const dash = [Spot { x: -10.0, y: 0.0 }, Spot { x: 10.0, y: 0.0 }]
+
 fn legend() -> List<(Html, Str)> {
-  origin = Spot { x: 0.0, y: 0.0 }
-  swatch = Frame { left: -10.0, top: -7.0, width: 20.0, height: 14.0 }
-  dash = [Spot { x: -10.0, y: 0.0 }, Spot { x: 10.0, y: 0.0 }]
   [
     (svg.polyline("run", dash), "Money left after childcare"),
     (svg.circle("closed", origin, 3.25), "Kept at exactly this amount"),
@@ -66,11 +77,26 @@ fn legend() -> List<(Html, Str)> {
   ]
 }
 
-fn Column.add_legend(edit self) {
+fn change_legend() -> List<(Html, Str)> {
+  [
+    (svg.polyline("change", dash), "The change in payment"),
+    (svg.circle("change-closed", origin, 3.25), "At exactly this amount"),
+    (svg.circle("change-open", origin, 4.25), "Just to one side of it"),
+    (band_symbol(:more), "The family pays more"),
+    (band_symbol(:less), "The family pays less"),
+  ]
+}
+
+fn band_symbol(pays: Pays) -> Html {
+  tall = Frame { ..swatch, top: -9.0, height: 18.0 }
+  "{plot.change_band(pays, tall)}{plot.change_tab(pays, tall)}"
+}
+
+fn Column.add_legend(edit self, entries: [(Html, Str)], per_row: Int) {
   @y += 8.0
-  for index, (symbol, meaning) in legend() {
-    if index % 4 == 0 { @y += 22.0 }
-    x = @left + 10.0 + F64(index % 4) * (@width + gutter) / 4.0
+  for index, (symbol, meaning) in entries {
+    if index % per_row == 0 { @y += 22.0 }
+    x = @left + 10.0 + F64(index % per_row) * (@width + gutter) / F64(per_row)
     @parts.push("<g transform='translate({svg.number(x)} {svg.number(@y - 4.5)})'>{symbol}</g>\n")
     @parts.push(svg.text("quiet", x + 18.0, @y, meaning, 13.0))
   }
@@ -113,6 +139,31 @@ fn Column.add_plot(edit self, shown: Plan, heights: Heights, traced: Line, forme
   @parts.push(Plot(room, shown.span, heights).draw(traced, former))
   @y = room.bottom() + 38.0
   @parts.push(svg.text("quiet end", room.right(), @y, "Earnings per {period}"))
+}
+
+fn Column.add_changes(edit self, shown: Plan, sample: Sample) {
+  period = shown.period.name
+  ranges = changes.find(sample)
+  traced = ChangeLine(sample, shown.span)
+
+  @y += 20.0
+  @write("bold", 16.0, wording.changes_label)
+  @add_legend(change_legend(), per_row: 5)
+  @y += 8.0
+  @write("quiet", 12.0, "New payment less old, per {period}")
+
+  // The last label may be centered on the plot's right edge, and be too long for the page's margin.
+  overhang = max(svg.text_width(exact(shown.span.last), 12.0) / 2.0 - margin, 0.0)
+  room = Frame { left: @left, top: @y + 14.0, width: @width - overhang, height: change_plot_height }
+  @parts.push(Plot(room, shown.span, Heights.covering_change(traced)).draw_change(traced, ranges))
+  @y = room.bottom() + 38.0
+  @parts.push(svg.text("quiet end", room.right(), @y, "Earnings per {period}"))
+
+  if ranges.is_empty() {
+    @write("bold", 13.0, wording.no_changes)
+  } else {
+    @add_table("bold", wording.change_table(ranges))
+  }
 }
 
 // No picture is fine enough to show a cent, so the exact amounts go under each plot.

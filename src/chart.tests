@@ -1,3 +1,4 @@
+import ./comparisons { change_rows }
 import ./findings { Row, expected_rows, with_ties_settled }
 import ./offices { Scale, dollars, office, short_scales }
 import ./report
@@ -213,4 +214,94 @@ test "the picture and the report give each plot the same warning" (seed: Int, sc
 
 fn labels_and_warnings(lines: [Text]) -> List<Text> {
   lines.filter(words => ["Family", "Old:", "New:", "Past"].any(start => words.starts_with(start)))
+}
+
+fn Panel.check_change_line(self, traced: ChangeLine) {
+  runs = traced.runs.map(run => run.map(corner => @at(corner.earnings, corner.change)))
+  expect @has("change", runs) and runs.all(corners => corners.all(at => @holds(at)))
+
+  zero = Place { ..@top_left, y: @up.place(0) }
+  expect @up.marks.any(((cents, _)) => cents == 0)
+  expect @holds(zero) and @has("zero", [[zero, Place { ..zero, x: @bottom_right.x }]])
+
+  jumps = traced.jumps
+  expect @has("change-closed", jumps.map(dots => [@at(dots.amount, dots.closed)]))
+  expect @has("change-open", jumps.flat_map(dots => dots.open.map(change => [
+    @at(dots.amount, change),
+  ])))
+  expect @all("change-closed").map(dot => dot.hint) == jumps.map(dots => {
+    sign = if dots.closed > 0 { "+" } else { "" }
+    "At exactly {dollars(dots.amount)}, the change is {sign}{dollars(dots.closed)}"
+  })
+}
+
+// Each range that's on the chart has one band. It goes from the first cent to the last, or else
+// it's three pixels wide and covers them.
+fn Panel.check_change_bands(self, ranges: [changes.Change], span: line.Span) {
+  shown = ranges.filter(range => max(range.first, span.first) <= min(range.last, span.last))
+  expect @all("more-band").size + @all("less-band").size == shown.size
+  for range in shown {
+    word = if range.pays == :more { "more" } else { "less" }
+    end = if range.last == 999_999_999_99 { "on" } else { "through {dollars(range.last)}" }
+    hint = "The family pays {word} from {dollars(range.first)} {end}"
+    [band] = @all("{word}-band").filter(shape => shape.hint == hint) else panic("it has one band")
+    [from, to] = band.places() else panic("a band is a rectangle")
+    expect is_near(from.y, @top_left.y) and is_near(to.y, @bottom_right.y)
+    expect @top_left.x - 0.05 < from.x and to.x < @bottom_right.x + 0.05
+
+    left = @across.place(max(range.first, span.first))
+    right = @across.place(min(range.last, span.last))
+    expect from.x < left + 0.05 and right - 0.05 < to.x
+    expect is_near(to.x - from.x, max(right - left, 3.0))
+  }
+}
+
+// The amounts are checked where they're worked out, so this checks where they're drawn.
+fn check_changes(text: Str, meant: Plan) {
+  picture = viewer.read(draw(plan.read(text), with_changes: true))
+  period = meant.period.name
+  captions: List<Row> = [
+    [
+      "The change in payment",
+      "At exactly this amount",
+      "Just to one side of it",
+      "The family pays more",
+      "The family pays less",
+    ],
+    ["New payment less old, per {period}"],
+    ["Earnings per {period}"],
+  ]
+
+  expect picture.dividers().size == meant.samples.size
+  for row, sample in meant.samples {
+    panel = picture.change_panel(row)
+    ranges = changes.find(sample)
+    panel.check_axes(meant.span)
+    panel.check_change_line(ChangeLine(sample, meant.span))
+    panel.check_change_bands(ranges, meant.span)
+
+    // The report is compared with these same rows. Nothing of the two columns is among them.
+    listed = change_rows(ranges)
+    expect panel.rows() == listed[..1] + captions + listed[1..]
+  }
+}
+
+test "the example's changes are listed, and drawn where their labels say" {
+  check_changes(example, plan.read(example))
+}
+
+test "any chart's changes are listed, and drawn where their labels say" (seed: Int, scale: Scale) {
+  written = office(seed, scale)
+  check_changes(written.text(), written.plan)
+}
+
+test "the change is drawn even if there's none, or it's far from $0, or it's off the chart" {
+  copay = each("$20\ncutoff over $400", "$250\nbracket over $400 copay $0", "$20\ncutoff over $900")
+  text = rules.replace("5% of income", copay).replace("$1,000", each("$300", "$400", "$400.01"))
+  check_changes(text, plan.read(text))
+}
+
+test "without the option, nothing of the changes is in the picture, not even a style" {
+  plain = draw(plan.read(example))
+  expect not ["change", "Change from", "pays", "zero"].any(word => plain.contains(word))
 }

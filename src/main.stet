@@ -23,7 +23,12 @@ fn run(options: Options) {
   shown = plan.read(io.read_text(rules))
   if options.out is some(out) and io.is_same_file(rules, out.path()) { fail WouldOverwriteRules {} }
 
-  output = if options.report { report.write(shown, options.changes) } else { chart.draw(shown) }
+  output = if options.report {
+    report.write(shown, options.changes)
+  } else {
+    chart.draw(shown, options.changes)
+  }
+
   io.save_or_print(options.out?.path(), add => add(output))
 }
 

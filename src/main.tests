@@ -87,6 +87,14 @@ test "the chart is printed or saved" with scenarios {
   })
 }
 
+test "--changes adds a third part to the chart" with scenarios {
+  with_tool(() => {
+    expect run_command("fees --changes -o chart.svg") == CommandResult {}
+    expect read_file("chart.svg") == chart.draw(plan.read(rules), with_changes: true)
+    expect not run_command("fees").stdout.contains("Change from old to new")
+  })
+}
+
 test "a mistake is reported with its line, and nothing is saved" with scenarios {
   with_tool(() => {
     expect run_command("typo -o saved")

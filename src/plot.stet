@@ -1,19 +1,26 @@
 // Draws one household's line under one schedule.
 import markup
 import ./axis { Axis, Tick }
+import ./change_line { ChangeLine }
+import ./changes { Change, Pays }
 import ./line { Jump, Line, Run, Span }
 import ./losses { Loss }
 import ./money { exact }
 import ./svg { Frame, Spot }
 import ./wording
 
-// The amounts kept that the upright axis covers.
+part change_plot
+
+// The amounts that the upright axis covers.
 pub data Heights { low: Int, high: Int } where low < high
 
 // Covers both lines, so that a household's two plots have the same scale. It spares a strip above
 // and below them, for the marks on a range that goes off the chart.
 pub fn Heights.covering(first: Line, second: Line) -> Heights {
-  amounts = amounts_in(first) + amounts_in(second)
+  Heights.around(amounts_in(first) + amounts_in(second))
+}
+
+fn Heights.around(amounts: [Int]) -> Heights {
   low = amounts.min() else panic("a line has a point")
   high = amounts.max() else panic("a line has a point")
   spare = (high - low) / 12 + 1

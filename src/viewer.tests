@@ -40,7 +40,7 @@ pub fn read(source: Str) -> Picture {
         (picture.width, picture.height) = (shape.number("width"), shape.number("height"))
         expect shape.get("viewBox") == "0 0 {shape.get("width")} {shape.get("height")}"
       }
-      "style" => picture.style = words
+      "style" => picture.style.add(words)
       "title" => open[open.size - 1].hint = words
       // Only the legend's symbols may be moved from where their coordinates say.
       "g" => expect not shape.attributes.has("transform")
@@ -130,7 +130,7 @@ fn ruler(labels: [(Text, F64)], grid: [F64]) -> Ruler {
 
 pub type Half = left | right
 
-// One half of one household's part of the page. Its grid fills the corners' rectangle.
+// One plot, with the words around it. Its grid fills the corners' rectangle.
 pub data Panel {
   shapes: List<Shape>,
   top_left: Place,
@@ -139,21 +139,37 @@ pub data Panel {
   up: Ruler,
 }
 
-// Each household's part starts at a rule that goes across both halves.
+// Each household's part starts at a rule that goes across both halves, and isn't in a plot or under
+// a table's last heading.
 pub fn Picture.dividers(self) -> List<F64> {
-  @shapes
-    .filter(shape => shape.is("rule") and shape.places()[1].x - shape.place().x > @width / 2.0)
-    .map(shape => shape.place().y)
+  var found = List<F64>()
+  for index, shape in @shapes {
+    if not shape.is("rule") or shape.is_plotted or @shapes[index - 1].words == "Change" { continue }
+    if shape.places()[1].x - shape.place().x > @width / 2.0 { found.push(shape.place().y) }
+  }
+
+  found
 }
 
 pub fn Picture.panel(self, row: Size, half: Half) -> Panel {
   edges = @dividers() + [@height]
   (from, to) = if half == :left { (0.0, @width / 2.0) } else { (@width / 2.0, @width) }
-  shapes = @shapes.filter(shape => {
+  panel_of(@shapes.filter(shape => {
     at = shape.place()
     from < at.x < to and edges[row] < at.y < edges[row + 1]
-  })
+  }))
+}
 
+// All of a household's part from the heading of its changes on down.
+pub fn Picture.change_panel(self, row: Size) -> Panel {
+  edges = @dividers() + [@height]
+  own = @shapes.filter(shape => edges[row] < shape.place().y < edges[row + 1])
+  [heading] = own.filter(shape => shape.words.starts_with("Change from old to new"))
+    else panic("a household has one such heading")
+  panel_of(own.filter(shape => shape.place().y >= heading.place().y))
+}
+
+fn panel_of(shapes: [Shape]) -> Panel {
   plotted = shapes.filter(shape => shape.is_plotted)
   grid = plotted.filter(shape => shape.is("grid") or shape.is("rule")).map(shape => shape.places())
   (xs, ys) =

@@ -38,6 +38,11 @@ pub fn describe(loss: Loss) -> Text {
   "Up to {exact(loss.best - loss.lowest)} worse off, from {exact(loss.first)} {end}"
 }
 
+pub fn describe_change(range: Change) -> Text {
+  end = if range.last == max_cents { "on" } else { "through {exact(range.last)}" }
+  "The family pays {range.pays.name} from {exact(range.first)} {end}"
+}
+
 // A row of headings, and then a row for each range.
 pub fn loss_table(ranges: [Loss]) -> List<List<Text>> {
   var rows: List<List<Text>> = [
@@ -92,7 +97,7 @@ pub fn change_table(ranges: [Change]) -> List<List<Text>> {
   rows
 }
 
-fn signed(change: Int) -> Text {
+pub fn signed(change: Int) -> Text {
   if change > 0 { "+{exact(change)}" } else { exact(change) }
 }
 
