@@ -109,6 +109,33 @@ test "the labels stay apart at any size of amount, however narrow the chart" {
   expect crowded(picture_of(rules.replace("$0 to $6,000", span).replace("$900", "$0"))) == []
 }
 
+fn changes_picture_of(text: Str) -> Picture {
+  viewer.read(chart.draw(plan.read(text), with_changes: true))
+}
+
+test "any chart's words are on the page, and apart, with its changes" (seed: Int, scale: Scale) {
+  expect crowded(changes_picture_of(office(seed, scale).text())) == []
+}
+
+test "the largest changes stay on the page and apart, however narrow the chart" {
+  first = each(0, 999_999_999_98, 999_999_999_91, 999_999_997_99, 999_000_000_00)
+  picture = changes_picture_of("""
+    chart {dollars(first)} to $999,999,999.99
+    old schedule Current
+      bracket from $0 copay $0
+      bracket from $999,999,999.97 copay $999,999,999.99
+    new schedule Proposed
+      bracket from $0 copay $0
+      bracket from $999,999,999.95 copay $999,999,999.99
+      bracket from $999,999,999.97 copay {each("$0", "$999,999,999.98", "$999,999,999.99")}
+    household Ann
+      people 2
+      children 1
+      price $999,999,999.99
+    """)
+  expect crowded(picture) == []
+}
+
 test "the warning is as large and bold as the all-clear, and in its column, at any amount" {
   cutoff = "cutoff from {dollars(each(6000_01, 100_000_00, 999_999_999_99))}"
   picture = picture_of(

@@ -1,5 +1,6 @@
 // What a user sees in the finished picture: which dots are hollow, and what's shaded how darkly.
 import ./chart
+import ./comparisons { model_pays }
 import ./fees { Budget }
 import ./findings { shortfalls }
 import ./line { Span }
@@ -136,4 +137,102 @@ test "a loss is shaded, and more darkly between the line and the earlier best" (
   sample = written.plan.samples[0]
   check_shading(picture, picture.panel(0, :left), sample.under_old, written.plan.span)
   check_shading(picture, picture.panel(0, :right), sample.under_new, written.plan.span)
+}
+
+fn changes_picture_of(text: Str) -> Picture {
+  viewer.read(chart.draw(plan.read(text), with_changes: true))
+}
+
+// The colors of a band's symbol in the legend, which is the band and then its tab.
+fn Picture.band_key(self, meaning: Str) -> (Color, Color) {
+  at = @shapes.find_where(shape => shape.words == meaning) else panic("the legend has it")
+  (fill_of(@shapes[at - 2], @style), fill_of(@shapes[at - 1], @style))
+}
+
+const more_key = "The family pays more"
+const less_key = "The family pays less"
+
+// How far apart two colors are, in the channel that differs most.
+fn contrast(a: Color, b: Color) -> F64 {
+  var most = 0.0
+  for i in 0..3 { most = max(most, (a.channels[i] - b.channels[i]).abs()) }
+  most
+}
+
+test "more and less look different from each other, the paper and the loss shading" {
+  picture = changes_picture_of(example)
+  (more, more_tab) = picture.band_key(more_key)
+  (less, less_tab) = picture.band_key(less_key)
+  expect contrast(more, less) > 25.0 and contrast(more_tab, less_tab) > 80.0
+  for other in [white, picture.key(pale_key), picture.key(dark_key)] {
+    expect contrast(more, other) > 25.0 and contrast(less, other) > 25.0
+  }
+
+  expect more_tab.lightness() < 128.0 and less_tab.lightness() < 128.0
+}
+
+test "the change's line and dots show as the legend has them, and so does the line at $0" {
+  picture = changes_picture_of(example)
+  panel = picture.change_panel(0)
+  canvas = Canvas(panel.shapes, picture.style)
+  ink = picture.key("The change in payment")
+  expect ink.lightness() < 128.0
+  expect picture.key("At exactly this amount") == ink
+  expect picture.key("Just to one side of it") == white
+
+  expect canvas.color_at(panel.at(2100_00, -120_00)) == ink
+  expect canvas.color_at(panel.at(3600_00, 112_00)) == ink
+  open = panel.at(3600_00, -788_00)
+  expect canvas.color_at(open) == white
+  expect canvas.color_at(Place { ..open, y: open.y - 4.25 }) == ink
+  expect canvas.color_at(panel.at(each(2500_00, 4100_00), 0)).lightness() < 128.0
+}
+
+test "a range of one cent shows, even beside another or at the chart's edge" {
+  picture = changes_picture_of("""
+    chart {each("$0 to $999,999,999.99", "$0 to $2,000.01", "$2,000 to $6,000")}
+    old schedule Now
+      bracket from $0 copay $50
+    new schedule Proposed
+      bracket from $0 copay $50
+      bracket from $2,000 copay $60
+      bracket over $2,000 copay $40
+      bracket over $2,000.01 copay $70
+    household Ann
+      people 2
+      children 1
+      price $900
+    """)
+
+  panel = picture.change_panel(0)
+  canvas = Canvas(panel.shapes, picture.style)
+  (top, bottom) = (panel.top_left.y, panel.bottom_right.y)
+  x = panel.across.place(2000_00).clamp(panel.top_left.x + 1.0, panel.bottom_right.x - 1.0)
+  expect canvas.shade_at(Place { x, y: top + 3.0 }) == picture.band_key(more_key).1
+  expect canvas.shade_at(Place { x, y: bottom - 3.0 }) == picture.band_key(less_key).1
+  expect canvas.shade_at(Place { x, y: top + 10.0 }) == picture.band_key(less_key).0
+}
+
+test "each cent is shaded as the legend says for more or less, or else not at all" (seed: Int) {
+  written = office(seed, short_scales[seed.floor_mod(short_scales.size)])
+  picture = changes_picture_of(written.text())
+  panel = picture.change_panel(0)
+  canvas = Canvas(panel.shapes, picture.style)
+  (more, more_tab) = picture.band_key(more_key)
+  (less, less_tab) = picture.band_key(less_key)
+  (top, bottom) = (panel.top_left.y, panel.bottom_right.y)
+  (sample, span) = (written.plan.samples[0], written.plan.span)
+  for earnings in span.first + 1..span.last {
+    // On the very edge of a band, either side's color would do.
+    pays = model_pays(sample, earnings)
+    if [earnings - 1, earnings + 1].any(next => model_pays(sample, next) != pays) { continue }
+
+    x = panel.across.place(earnings)
+    heights = [top + 3.0, (top + bottom) / 2.0, bottom - 3.0]
+    expect heights.map(y => canvas.shade_at(Place { x, y })) == match pays {
+      some(:more) => [more_tab, more, more]
+      some(:less) => [less, less, less_tab]
+      none => [white, white, white]
+    }
+  }
 }

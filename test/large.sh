@@ -49,3 +49,43 @@ for output in report chart.svg; do
   expect_count $output 'Past this chart, a raise from \$999,999,999.98 to \$999,999,999.99 ' 1
   expect_count $output 'Past this chart, a raise from \$900,000,000.00 to \$900,000,000.01 ' 1
 done
+
+# With --changes, on the widest chart, two schedules of 20,000 brackets take turns to cost more.
+awk 'BEGIN {
+  print "chart $0 to $999,999,999.99"
+  print "old schedule Steps\nbracket from 0 copay 0"
+  for (i = 1; i <= 20000; i++) printf "bracket over %d copay %d\n", i * 40000, i * 100
+  print "new schedule Other steps\nbracket from 0 copay 50"
+  for (i = 1; i <= 20000; i++)
+    printf "bracket from %d copay %d\n", i * 40000 + 20000, i * 100 + 50
+  print "household Large\npeople 4\nchildren 2\nprice $999,999,999.99"
+}' > turns
+
+"$PROGRAM" turns --report --changes > report
+expect_count report '^    more ' 20001
+expect_count report '^    less ' 20000
+expect_count report '^    less  *\$800,000,000.01  *\$800,019,999.99 .* -\$50.00$' 1
+expect_count report '^    more  *\$800,020,000.00  *no end .* +\$50.00$' 1
+
+"$PROGRAM" turns --changes -o chart.svg
+expect_count chart.svg '>more</text>' 20001
+expect_count chart.svg '>less</text>' 20000
+expect_count chart.svg "<title>At exactly .* class='change-closed'" 40000
+
+# Rates that differ by 0.0001% make one range, though their rounded payments flicker all along it.
+cat > close <<'END'
+chart $0 to $999,999,999.99
+old schedule Now
+bracket from $0 copay 7% of income
+new schedule Proposed
+bracket from $0 copay 7.0001% of income
+household Large
+people 4
+children 2
+price $999,999,999.99
+END
+
+"$PROGRAM" close --report --changes > report
+expect_count report '^    more  *\$10,000.00  *no end  *\$999,999,999.99 .* +\$1,000.00$' 1
+"$PROGRAM" close --changes -o chart.svg
+expect_count chart.svg '<title>The family pays ' 1
