@@ -81,6 +81,22 @@ pub spec fn money_left(budget: Budget, earnings: Int) -> Int {
   left_under(budget, tiers[tier_of(tiers, earnings)].charge, earnings)
 }
 
+// The payment before rounding, held to the price of care. It's in millionths of a cent.
+pub spec fn unrounded(budget: Budget, earnings: Int) -> Int {
+  tiers = budget.rules.tiers
+  charge = tiers[tier_of(tiers, earnings)].charge
+  min(owed(budget, charge, earnings), budget.household.price * 1_000_000)
+}
+
+// Before rounding, each cent of earnings from `first` to `last` adds the same to the payment.
+pub spec fn grows_evenly(budget: Budget, first: Int, last: Int) -> Bool {
+  opaque
+  step = unrounded(budget, first + 1) - unrounded(budget, first)
+  every earnings in first..=last {
+    unrounded(budget, earnings) == unrounded(budget, first) + step * (earnings - first)
+  }
+}
+
 pub spec fn never_falls(budget: Budget, first: Int, last: Int) -> Bool {
   every low in first..=last {
     every high in low..=last { money_left(budget, low) <= money_left(budget, high) }
@@ -166,6 +182,8 @@ pub fn Budget.payment(self, earnings: Cents) -> Int { earnings - @kept(earnings)
 
 // The payment before it's rounded, in millionths of a cent.
 pub fn Budget.exact_payment(self, earnings: Cents) -> Int {
+  claim result == unrounded(self, earnings)
+
   Int(min(@exact_charge(@rules.tier_at(earnings), earnings), i128(@household.price) * whole))
 }
 
@@ -191,6 +209,7 @@ pub fn Budget.stretch_end(self, first: Cents, limit: Cents) -> Cents {
   claim never_falls(self, first, result) or never_rises(self, first, result)
   claim tier_of(@rules.tiers, result) == tier_of(@rules.tiers, first)
   claim is_straight(self, first, money_left(self, first), result, money_left(self, result))
+  claim grows_evenly(self, first, result)
 
   tier = @rules.tier_at(first)
   var last = limit
@@ -211,5 +230,6 @@ pub fn Budget.stretch_end(self, first: Cents, limit: Cents) -> Cents {
   proof stays_in_tier(@rules, first, last)
   proof stretch_is_steady(self, @rules.tiers[tier].charge, first, last)
   proof stretch_is_straight(self, @rules.tiers[tier].charge, first, last)
+  proof stretch_grows_evenly(self, @rules.tiers[tier].charge, first, last)
   last
 }
