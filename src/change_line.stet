@@ -1,4 +1,5 @@
 // The line of the change in payment, new less old, in whole cents and ready to draw.
+import ./changes { real_change }
 import ./fees { Threshold }
 import ./line { Span }
 import ./money { Cents }
@@ -14,6 +15,13 @@ pub data Dots { amount: Cents, closed: Int, open: List<Int> }
 pub data ChangeLine { runs: List<List<Corner>>, jumps: List<Dots> }
 
 pub fn ChangeLine.new(sample: Sample, span: Span) -> ChangeLine {
+  // A closed dot is the real change, and there's never one without a jump.
+  claim every dots in result.jumps {
+    dots.closed == real_change(sample, dots.amount)
+      and dots.open.size > 0
+      and not dots.open.has(dots.closed)
+  }
+
   breaks = thresholds_on(sample, span)
   var runs = List<List<Corner>>(), left = span.first, first_cent = Int(span.first)
   for threshold in breaks {
@@ -60,9 +68,8 @@ fn dots_at(sample: Sample, thresholds: [Threshold]) -> Dots? {
   amount = thresholds[0].amount
   closed = change_under(sample, amount, amount)
   open = thresholds
-    .map(
-      each => change_under(sample, if each.side == :from { amount - 1 } else { amount + 1 }, amount)
-    )
+    .map(each => if each.side == :from { amount - 1 } else { amount + 1 })
+    .map(beside => change_under(sample, beside, amount))
     .filter(change => change != closed)
   if open.is_empty() { none } else { Dots { amount, closed, open } }
 }

@@ -7,7 +7,7 @@ spec fn true_gap(sample: Sample, earnings: Int) -> Int {
 }
 
 // New less old as they're really paid, which is how much less the family has left.
-spec fn real_change(sample: Sample, earnings: Int) -> Int {
+pub spec fn real_change(sample: Sample, earnings: Int) -> Int {
   money_left(sample.under_old, earnings) - money_left(sample.under_new, earnings)
 }
 
