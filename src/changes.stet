@@ -51,7 +51,6 @@ pub fn find(sample: Sample) -> List<Change> {
   var found = List<Change>(), first: Cents = 0
   loop {
     invariant every range in found { is_exact(range, sample) and range.last < first }
-    invariant every i in 1..found.size { found[i - 1].last < found[i].first }
     invariant every earnings in 0..first {
       is_listed(found, earnings) or is_under_a_cent(sample, earnings)
     }

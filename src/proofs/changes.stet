@@ -27,6 +27,7 @@ proof fn gap_is_steady(sample: Sample, first: Int, old_end: Int, new_end: Int) {
       (true_gap(sample, high) - true_gap(sample, low)).sign() == step.sign()
     }
   } by {
+    // The gap moves by the same step at each cent, so it can't turn or pause.
     prove true_gap(sample, high) - true_gap(sample, low) == step * (high - low)
   }
 }

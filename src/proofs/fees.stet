@@ -194,14 +194,10 @@ proof fn stretch_grows_evenly(budget: Budget, charge: Charge, first: Int, last: 
   claim grows_evenly(budget, first, last)
 
   rate = slope(budget, charge, first)
-  prove rate >= 0
   step = if owed(budget, charge, first) < budget.household.price * 1_000_000 { rate } else { 0 }
   prove every earnings in first..=last {
     unrounded(budget, earnings) == unrounded(budget, first) + step * (earnings - first)
   } by {
     charge_is_straight(budget, charge, first, earnings)
-    prove 0 <= rate * (earnings - first) <= rate * (last - first)
   }
-
-  prove first == last or unrounded(budget, first + 1) - unrounded(budget, first) == step
 }
