@@ -2,7 +2,7 @@
   .change { stroke: #1f2933; stroke-width: 2.25; }
   .change-open { fill: #ffffff; stroke: #1f2933; stroke-width: 1.5; }
   .change-closed { fill: #1f2933; }
-  .zero { stroke: #6b7785; stroke-width: 1.25; }
+  .zero { stroke: #52606d; stroke-width: 1.5; }
   .more-band { fill: #dfcdf0; }
   .more { fill: #6f2da8; }
   .less-band { fill: #c4e8d4; }
