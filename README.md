@@ -9,6 +9,7 @@ of earnings where earning less would leave more, and lists the ranges and jumps 
     stet release -o out/cliffs
     out/cliffs examples/proposal.txt -o out/chart.svg    # without -o, it prints the SVG
     out/cliffs examples/proposal.txt --report            # the same amounts, as text
+    out/cliffs examples/proposal.txt --changes           # also who pays more, and who pays less
 
 It exits with 1 for a mistake in the rules, and with 2 for a bad option or a file that it can't use.
 
@@ -23,6 +24,29 @@ goes as far as $999,999,999.99, and only the first such raise is named. A range 
 chart gets a warning only if there's a further drop past the end.
 
 **To see the loss, raise the chart's end** above the amounts in the warning.
+
+## Who pays more and who pays less
+`--changes` gives each household a third part, in the report and the SVG:
+
+    Change from old to new, at all earnings
+      Family pays       From    Through  Largest at  Old payment  New payment    Change
+      less         $2,000.01  $2,199.99   $2,000.01      $120.00        $0.00  -$120.00
+      more         $2,200.00  $2,800.00   $2,800.00      $120.00      $196.00   +$76.00
+
+The two payments are compared before rounding, each held to the price of care. The family pays
+**more** where the new one is at least a cent higher, and **less** where it's at least a cent lower.
+Every such range from $0 to $999,999,999.99 is listed, whatever the chart shows. With none, it says
+"No payment changes, apart from rounding."
+
+- "From" and "Through" are a range's first and last cents. "no end" means $999,999,999.99.
+- "Largest at" is where the two differ most before rounding, or the lowest such earnings on a tie.
+- The payments are what the family really pays there, and "Change" is new less old. **Rounding can
+  make the change one cent larger elsewhere in the range.** Outside the ranges, it can leave the
+  payments one cent apart.
+
+The SVG also plots the change over the chart's earnings, on its own scale. A purple band with a tab
+at the top is "more", and a green one with a tab at the bottom is "less". At a jump, the closed dot
+is the real change at that amount, and each side that differs from it has an open dot.
 
 ## Writing the rules
 A rules file has the chart's settings, an old and a new schedule, and one or more households.
@@ -86,12 +110,22 @@ NOTES.md has the other rules, such as how the payment is rounded.
   much time or memory it takes. The time grows with the square of the number of reductions, even
   those past the chart's end.
 
+**Proved of `--changes`,** for any two schedules, and all earnings from $0 to $999,999,999.99:
+- At every cent of a "more" range the family really pays more, and at every cent of a "less" range
+  it really pays less. Everywhere else its two payments are at most a cent apart.
+- Each range starts and ends at its exact cent, none is missed, and they're in order. "Largest at"
+  and its two payments are exact, and the change is never more than a cent larger in that range.
+- Finding the ranges always finishes, with no overflow or other panic. With thousands of reductions,
+  the option can make the command take several times as long.
+- Each closed dot has the real change at its amount, and at least one open dot that differs from it.
+  Which thresholds get dots, the open dots' amounts and the line itself are only tested.
+
 It's also proved that nothing is saved unless the reader has accepted the whole rules file, and the
 output was found not to be that same file.
 
 The proofs about amounts start after the file is read, and stop at the line's corners, jumps, ranges
-and the warning's raise, in cents (`Line.new` in src/line.stet). What comes before and after that is
-**only tested:**
+and the warning's raise, in cents (`Line.new` in src/line.stet, `find` in src/changes.stet and
+`ChangeLine.new` in src/change_line.stet). What comes before and after that is **only tested:**
 - **Reading the file.** Generated files, with amounts up to the largest, have to be read as they
   were meant, with each household given its size's rules. With a wrong, extra or missing word
   in any line but a name or a comment, they have to be refused at that line.
@@ -106,4 +140,9 @@ and the warning's raise, in cents (`Line.new` in src/line.stet). What comes befo
   open dots are hollow, closed dots are solid, and each shade covers what it should. Going by
   Arial's widths for ASCII, words have to be on the page and apart, and no line or dot may cross an
   "off the chart" mark. No test uses a real browser, another font or other letters.
-- **The command:** its exit codes and messages, and a file with 20,000 brackets.
+- **The changes.** On generated files, the report and the SVG have to list the ranges that were
+  found. On charts a few dollars wide, the line and its dots are compared with a model that tries
+  every cent: the line stays within a cent of the change before rounding, and never slopes across a
+  jump. The plot's places, colors and words are checked in the same ways as the rest of the picture.
+- **The command:** its exit codes and messages, and files with 20,000 brackets in one schedule or
+  both.
