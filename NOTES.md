@@ -1,5 +1,10 @@
 # Notes
 
+## Open question
+- Should a family pay a minimum fee that's more than its care costs? The ticket brings every lower
+  fee up to the minimum, and doesn't mention the price. Rule 2 below says that a family never pays
+  more than the price. That rule is kept, so such a family pays the price, and the file is accepted.
+
 ## Rules that must always hold
 1. A bracket or a cutoff takes effect at its exact cent, on the side that its rule gives.
 2. A family never pays more than its care costs, and never less than nothing.
@@ -18,13 +23,16 @@
    apart.
 10. Each "more" or "less" range starts and ends at its exact cent, and the report and the SVG list
     the same ones.
+11. A fee that's under the schedule's minimum before rounding is brought up to it, as far as rule 2
+    allows. Any other fee stays as it was.
+12. The picture bends where the fee does, so the line is less than a cent from what the family keeps.
 
 ## Other rules that a user would notice
-- The copayment and the reductions are added exactly, and the total is rounded once, to the nearest
-  cent, with half a cent going up.
+- The copayment and the reductions are added exactly, and brought up to any minimum fee. The total
+  is then rounded once, to the nearest cent, with half a cent going up.
 - Only childcare counts against earnings, and the rules test those same earnings. Taxes, other
   benefits and other income are left out.
-- A copayment that comes to more than the price of care is charged as the price.
+- A copayment or a minimum fee that comes to more than the price of care is charged as the price.
 - Matching the earlier best ends a range. A raise that leaves exactly as much isn't a loss.
 - Earnings are whole cents. Below a `from` threshold, the earlier best is what's kept one cent under
   it, and not the open dot.
@@ -47,7 +55,8 @@
 - A "more" or "less" band goes from the range's first cent on the chart to its last. One that would
   be too thin to see is widened.
 - A schedule that has `for` lines must have all its rules under them, with no size covered twice,
-  and must cover every sample household.
+  and must cover every sample household. So a minimum fee above its first `for` line is refused.
+- A second minimum fee for the same rules is refused even if the two are equal, or one is $0.
 - A schedule with no subsidy is written `cutoff from $0`.
 - A name takes the rest of its line, even a `#` or words that look like a rule.
 - The rules file has to be UTF-8. Any other isn't decoded, and is refused as a whole, with no line
