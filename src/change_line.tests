@@ -1,7 +1,7 @@
 import ./comparisons { model_change, model_change_as, model_gap, most }
 import ./fees { Copay, Side, Tier }
 import ./offices { office, short_scales }
-import ./samples { Drawn, Earnings, bracket, cutoff, flat, percent, sample_of }
+import ./samples { Drawn, Earnings, bracket, budget_of, cutoff, flat, percent, sample_of }
 
 const chart = Span { first: 0, last: 6000_00 }
 
@@ -57,6 +57,18 @@ test "the line bends where either payment reaches the price" {
   [run] = ChangeLine(sample_of(before, after), chart).runs else panic("there's no threshold")
   expect run.has(Corner { earnings: 3000_00, change: 300_00 })
   expect run.has(Corner { earnings: 4500_00, change: 0 })
+}
+
+test "the line bends where either payment passes its minimum" {
+  tiers = [bracket(:from, 0, Copay { of_income: percent(10) })]
+  sample = Sample {
+    under_old: budget_of(900_00, tiers, minimum: 20_00),
+    under_new: budget_of(900_00, tiers, minimum: 50_00),
+  }
+
+  [run] = ChangeLine(sample, chart).runs else panic("there's no threshold")
+  expect run.has(Corner { earnings: 200_00, change: 30_00 })
+  expect run.has(Corner { earnings: 500_00, change: 0 })
 }
 
 // Each corner has the change that's really paid, or else is an open dot. Between corners, the line

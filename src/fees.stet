@@ -19,8 +19,8 @@ pub data Tier { start: Threshold, charge: Charge }
 pub data Reduction { rate: Rate, start: Cents, end: Cents? = none }
   where if end is some(last) { start < last }
 
-// Every level of earnings is in exactly one tier.
-pub data Rules { tiers: List<Tier>, reductions: List<Reduction> = [] }
+// Every level of earnings is in exactly one tier. The minimum fee is for the whole household.
+pub data Rules { tiers: List<Tier>, reductions: List<Reduction> = [], minimum: Cents = 0 }
   where tiers.size > 0 and tiers[0].start.first_cent() == 0,
     every i in 1..tiers.size {
       tiers[i - 1].start.first_cent() < tiers[i].start.first_cent()
@@ -60,7 +60,7 @@ spec fn reduced_by(reduction: Reduction, earnings: Int) -> Int {
   reduction.rate * (earnings - reduction.start)
 }
 
-// In millionths of a cent.
+// Before any minimum, in millionths of a cent.
 spec fn owed(budget: Budget, charge: Charge, earnings: Int) -> Int {
   household = budget.household
   :copay(copay) = charge else return household.price * 1_000_000
@@ -71,8 +71,14 @@ spec fn owed(budget: Budget, charge: Charge, earnings: Int) -> Int {
     + budget.rules.reductions.sum(reduction => reduced_by(reduction, earnings))
 }
 
+// The minimum takes the place of anything less.
+spec fn fee(budget: Budget, charge: Charge, earnings: Int) -> Int {
+  least = budget.rules.minimum * 1_000_000
+  if owed(budget, charge, earnings) < least { least } else { owed(budget, charge, earnings) }
+}
+
 pub spec fn left_under(budget: Budget, charge: Charge, earnings: Int) -> Int {
-  earnings - min((owed(budget, charge, earnings) + 500_000) / 1_000_000, budget.household.price)
+  earnings - min((fee(budget, charge, earnings) + 500_000) / 1_000_000, budget.household.price)
 }
 
 // The money that's left after childcare.
@@ -85,7 +91,7 @@ pub spec fn money_left(budget: Budget, earnings: Int) -> Int {
 pub spec fn unrounded(budget: Budget, earnings: Int) -> Int {
   tiers = budget.rules.tiers
   charge = tiers[tier_of(tiers, earnings)].charge
-  min(owed(budget, charge, earnings), budget.household.price * 1_000_000)
+  min(fee(budget, charge, earnings), budget.household.price * 1_000_000)
 }
 
 // Before rounding, each cent of earnings from `first` to `last` adds the same to the payment.
@@ -157,14 +163,22 @@ fn Budget.exact_charge(self, tier: Size, earnings: Cents) -> i128 {
   fixed + i128(copay.of_income) * earnings + reduced
 }
 
+// The charge, brought up to the minimum and then held to the price of care. So a household whose
+// care costs less than the minimum pays only the price.
+fn Budget.exact_payment_in(self, tier: Size, earnings: Cents) -> Int {
+  require tier < @rules.tiers.size
+
+  raised = max(@exact_charge(tier, earnings), i128(@rules.minimum) * whole)
+  Int(min(raised, i128(@household.price) * whole))
+}
+
 // What the household would keep if this tier applied. The payment is rounded just once, so that
 // rounding alone can't make a cliff.
 pub fn Budget.kept_in(self, tier: Size, earnings: Cents) -> Int {
   require tier < @rules.tiers.size
   claim result == left_under(self, @rules.tiers[tier].charge, earnings)
 
-  rounded = (@exact_charge(tier, earnings) + whole / 2) / whole
-  earnings - Int(min(rounded, i128(@household.price)))
+  earnings - (@exact_payment_in(tier, earnings) + whole / 2) / whole
 }
 
 // The money that's left after childcare. It's negative if care costs more than the household earns.
@@ -184,7 +198,7 @@ pub fn Budget.payment(self, earnings: Cents) -> Int { earnings - @kept(earnings)
 pub fn Budget.exact_payment(self, earnings: Cents) -> Int {
   claim result == unrounded(self, earnings)
 
-  Int(min(@exact_charge(@rules.tier_at(earnings), earnings), i128(@household.price) * whole))
+  @exact_payment_in(@rules.tier_at(earnings), earnings)
 }
 
 // How fast the exact charge grows just above these earnings, in millionths of a cent for each cent.
@@ -222,9 +236,12 @@ pub fn Budget.stretch_end(self, first: Cents, limit: Cents) -> Cents {
     if reduction.end is some(end) and first < end { last = min(last, end) }
   }
 
-  // The line also bends where the charge reaches the price of care.
-  subsidy = i128(@household.price) * whole - @exact_charge(tier, first)
+  // The line also bends where the charge reaches the minimum fee, or the price of care.
+  charge = @exact_charge(tier, first)
+  top_up = i128(@rules.minimum) * whole - charge
+  subsidy = i128(@household.price) * whole - charge
   rate = @rate_above(tier, first)
+  if top_up > 0 and rate > 0 { last = Int(min(i128(last), first + top_up / rate)) }
   if subsidy > 0 and rate > 0 { last = Int(min(i128(last), first + subsidy / rate)) }
 
   proof stays_in_tier(@rules, first, last)

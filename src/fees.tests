@@ -31,6 +31,27 @@ test "the total is rounded once, with half a cent going up" {
   expect [0, 1, 2, 3].map(earnings => paid(budget, earnings)) == [0, 1, 1, 2]
 }
 
+test "a minimum takes the place of a lower total, and isn't added or counted per child" {
+  tiers = [flat(:from, 0, 0), bracket(:from, 500_00, Copay { per_child: 10_00 })]
+  reduction = Reduction { rate: percent(10), start: 1000_00 }
+  budget = budget_of(900_00, tiers, [reduction], minimum: 50_00)
+  expect paid(budget, each(0, 500_00, 1200_00, 1300_00)) == 50_00
+  expect paid(budget, 1300_10) == 50_01
+  expect paid(budget, 2000_00) == 120_00
+}
+
+test "a minimum is applied before rounding" {
+  budget = budget_of(900_00, [bracket(:from, 0, Copay { of_income: percent(7) })], minimum: 50_00)
+  expect budget.exact_payment(714_28) == 50_00_000_000
+  expect budget.exact_payment(714_29) == 50_00_030_000
+}
+
+test "a minimum never makes a family pay more than the price, on either side of a cutoff" {
+  minimum = each(40_00, 40_01, 999_999_999_99)
+  budget = budget_of(40_00, [flat(:from, 0, 0), cutoff(:over, 3000_00)], minimum: minimum)
+  expect paid(budget, each(0, 3000_00, 3000_01)) == 40_00
+}
+
 test "the largest rules charge only the price of care" {
   most = 99_999_999_999
   copay = Copay { flat: most, per_child: most, of_income: percent(1000), of_price: percent(1000) }

@@ -33,6 +33,22 @@ test "tiers that meet have no dots" {
   expect Line(budget_of(400_00, tiers), chart).jumps.is_empty()
 }
 
+test "a step under the minimum is no jump or loss, and one across it is smaller" {
+  tiers = [flat(:from, 0, 0), flat(:from, 1000_00, 10_00), flat(:over, 2000_00, 60_00)]
+  line = Line(budget_of(900_00, tiers, minimum: 25_00), chart)
+  expect dots(line) == [(2000_00, 1975_00, 1940_00)]
+  expect line.losses.map(loss => (Int(loss.first), Int(loss.last))) == [(2000_01, 2034_99)]
+}
+
+test "the line bends with no dots where a fee passes the minimum, and again at the price" {
+  tiers = [bracket(:from, 0, Copay { of_income: percent(7) })]
+  line = Line(budget_of(350_00, tiers, minimum: 50_00), chart)
+  [run] = line.runs else panic("there's no threshold")
+  expect run.points.has(Point { earnings: 714_28, kept: 664_28 })
+  expect run.points.has(Point { earnings: 5000_00, kept: 4650_00 })
+  expect line.jumps.is_empty()
+}
+
 test "a range that began left of the chart keeps its earlier best" {
   budget = budget_of(900_00, [flat(:from, 0, 100_00), cutoff(:over, 3000_00)])
   line = Line(budget, Span { first: 3799_99, last: 6000_00 })
@@ -65,6 +81,14 @@ test "a slope that's barely over 100% drops where its rounding first takes two c
   budget = budget_of(90_000_00, [flat(:from, 0, 0)], [Reduction { rate: 1_000_001, start: 0 }])
   expect drop_after(3000_00, budget) == 5000_00
   expect drop_after(5000_00, budget) == 15_000_00
+}
+
+test "a steep reduction loses nothing until it passes the minimum" {
+  steep = Reduction { rate: percent(200), start: 1000_00, end: 1200_00 }
+  expect drop_after(500_00, budget_of(900_00, [flat(:from, 0, 0)], [steep], minimum: 390_00))
+    == 1195_01
+  expect drop_after(500_00, budget_of(900_00, [flat(:from, 0, 0)], [steep], minimum: 400_00))
+    is none
 }
 
 test "the search for a drop goes as far as a chart can, and no further" {

@@ -18,10 +18,15 @@ pub fn cutoff(side: Side, amount: Cents) -> Tier {
 }
 
 // A household of three, with two children in care.
-pub fn budget_of(price: Cents, tiers: [Tier], reductions: [Reduction] = []) -> Budget {
+pub fn budget_of(
+  price: Cents,
+  tiers: [Tier],
+  reductions: [Reduction] = [],
+  minimum: Cents = 0,
+) -> Budget {
   Budget {
     household: Household { name: "Sample", people: 3, children: 2, price },
-    rules: Rules { tiers, reductions },
+    rules: Rules { tiers, reductions, minimum },
   }
 }
 
@@ -45,6 +50,7 @@ pub data Drawn {
   brackets: List<DrawnBracket>,
   reductions: List<DrawnReduction>,
   cutoff: (Few, Side)?,
+  minimum: SmallPrice?,
 }
 
 fn DrawnCopay.copay(self) -> Copay {
@@ -79,7 +85,7 @@ pub fn Drawn.budget(self) -> Budget {
     end: each.length.map(length => each.start + length + 1),
   })
 
-  budget_of(@price, tiers, reductions)
+  budget_of(@price, tiers, reductions, @minimum else 0)
 }
 
 // Follows the rules as a caseworker would, and calls none of the program's code. The charge is in
@@ -102,7 +108,7 @@ pub fn model_charge(budget: Budget, earnings: Int) -> Int {
     }
   }
 
-  millionths
+  max(millionths, budget.rules.minimum * 1_000_000)
 }
 
 pub fn model_kept(budget: Budget, earnings: Int) -> Int {
@@ -114,8 +120,9 @@ pub fn model_kept(budget: Budget, earnings: Int) -> Int {
 
 // The lowest earnings above `end` that leave less than one cent lower does, by trying every cent.
 pub fn model_drop_past(budget: Budget, end: Int) -> Int? {
-  // Past the last amount in the rules, the payment grows at one rate. A rate of 100% or less loses
-  // nothing, and a higher one adds a cent or more each time, until it stops at the price.
+  // Past the last earnings in the rules, the copay and the reductions grow at one rate. A rate of
+  // 100% or less loses nothing, and a higher one adds a cent or more each time. Once they reach the
+  // price, the payment stops there, whatever the minimum is.
   var settled = end
   for tier in budget.rules.tiers { settled = max(settled, tier.start.amount) }
   for each in budget.rules.reductions { settled = max(settled, each.end else each.start) }
