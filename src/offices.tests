@@ -149,7 +149,14 @@ fn Writer.rules(edit self) -> (List<Text>, Rules) {
     reductions.push(reduction)
   }
 
-  (lines, Rules { tiers, reductions })
+  // So may a minimum, which is sometimes more than a household's price.
+  var minimum = 0
+  if @rng.chance(0.4) {
+    minimum = @step(6)
+    lines.insert(@rng.between(0, lines.size), "minimum fee {@amount(minimum)}")
+  }
+
+  (lines, Rules { tiers, reductions, minimum })
 }
 
 fn Writer.copay(edit self) -> (Text, Copay) {

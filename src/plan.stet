@@ -110,7 +110,7 @@ fn schedule(name: Str, section: [Entry]) -> Schedule {
 
 // Reads the rules under a schedule's heading, or under a "for" line.
 fn rules(section: [Entry]) -> Rules {
-  var tiers = List<Tier>(), reductions = List<Reduction>()
+  var tiers = List<Tier>(), reductions = List<Reduction>(), minimum: Cents? = none
   for entry in section[1..] {
     match entry.statement {
       :tier(tier) => {
@@ -118,6 +118,7 @@ fn rules(section: [Entry]) -> Rules {
         tiers.push(tier)
       }
       :reduction(reduction) => reductions.push(reduction)
+      :minimum(amount) => entry.set(edit minimum, amount, "minimum fee")
       else => fail entry.misplaced()
     }
   }
@@ -126,7 +127,7 @@ fn rules(section: [Entry]) -> Rules {
     fail section[0].mistake("this needs a bracket or a cutoff under it")
   }
 
-  Rules { tiers, reductions }
+  Rules { tiers, reductions, minimum: minimum else 0 }
 }
 
 fn why_not_next(tiers: [Tier], tier: Tier) -> Text? {
@@ -182,7 +183,7 @@ fn Entry.mistake(self, message: Str) -> Mistake { Mistake { line_number: @line_n
 fn Entry.misplaced(self) -> Mistake {
   place = match @statement {
     :title(_) | :period(_) | :chart(_) => "above the schedules and households"
-    :sizes(_) | :tier(_) | :reduction(_) => "under a schedule"
+    :sizes(_) | :tier(_) | :reduction(_) | :minimum(_) => "under a schedule"
     :people(_) | :children(_) | :price(_) => "under a household"
     :schedule(_, _) | :household(_) => panic("a heading starts its own section")
   }

@@ -74,6 +74,37 @@ test "a line that's repeated or misplaced isn't skipped" {
     == `12: expected a whole number that's at least 1, but found "two"`
 }
 
+test "a minimum is only for its own schedule and sizes" {
+  text = valid
+    .replace("for 2 people", "for 2 people\nminimum fee $20")
+    .replace("copay $50", "copay $50\nminimum fee $30")
+  (people, minimum) = each((2, 20_00), (3, 30_00))
+  sample = read(text.replace("people 3", "people {people}")).samples[0]
+  expect sample.under_old.rules.minimum == 0
+  expect sample.under_new.rules.minimum == minimum
+}
+
+test "a second minimum is refused, even after one of $0" {
+  twice = "minimum fee {each("$0", "$5", "$9")}\ncutoff over $3,000\nminimum fee $5"
+  expect mistake_with("cutoff over $3,000", twice) == "6: the minimum fee was already given"
+}
+
+test "a minimum has to stand with a bracket or a cutoff" {
+  expect mistake_with("chart", "minimum fee $5\nchart") == "1: this line belongs under a schedule"
+  expect mistake_with("price $900", "price $900\nminimum fee $5")
+    == "14: this line belongs under a schedule"
+  expect mistake_with("for 2 people", "minimum fee $5\nfor 2 people")
+    == `6: this schedule has "for" lines, so each rule has to be under one`
+  expect mistake_with("bracket from $0 copay $100\n  cutoff over $3,000", "minimum fee $5")
+    == "2: this needs a bracket or a cutoff under it"
+  expect mistake_with("cutoff from $0", "minimum fee $5")
+    == "6: this needs a bracket or a cutoff under it"
+}
+
+test "a minimum of $0 reads the same as none" {
+  expect read(valid.replace("copay $50", "copay $50\nminimum fee $0")) == read(valid)
+}
+
 test "a line that can't be read is reported before lines that don't fit together" {
   expect mistake_with("cutoff from $0", "cutoff over $0\ncutoff at $5\nprice")
     == `8: expected "from" or "over", but found "at"`

@@ -22,6 +22,7 @@ pub type Statement =
   | sizes(Sizes)
   | tier(Tier)
   | reduction(Reduction)
+  | minimum(Cents)
   | household(Text)
   | people(Count)
   | children(Count)
@@ -39,6 +40,7 @@ table Keyword | forms: Str {
   for         | `"for 2 people", "for 3 to 4 people" or "for 5 or more people"`
   bracket     | `"bracket from $1,500 copay $60" or "bracket over $1,500 copay $60"`
   reduce      | `"reduce by 25% of income over $3,000", which may end with "up to $4,000"`
+  minimum     | `"minimum fee $50"`
   cutoff      | `"cutoff from $4,000" or "cutoff over $4,000"`
   household   | `"household Parent with a toddler"`
   people      | `"people 3"`
@@ -76,6 +78,7 @@ pub fn read(text: Str) -> Statement? {
       :reduction(reduction(rate(share), cents(start), none))
     ["reduce", "by", share, "of", "income", "over", start, "up", "to", end] =>
       :reduction(reduction(rate(share), cents(start), cents(end)))
+    ["minimum", "fee", amount] => :minimum(cents(amount))
     ["household", _, ..] => :household(written[1..].join(" "))
     ["people", number] => :people(count(number))
     ["children", number] => :children(count(number))

@@ -41,6 +41,19 @@ test "a reduction may have an end" {
     == "a reduction has to end above where it starts"
 }
 
+test "a minimum fee is one amount, and nothing else" {
+  expect read(each("minimum fee $50", " Minimum\tFEE 50.00")) == :minimum(50_00)
+  expect read("minimum fee $999,999,999.99") == :minimum(999_999_999_99)
+  for amount in ["5%", "-$1", "$1.005", "$1,000,000,000"] {
+    expect refusal("minimum fee {amount}")
+      == "expected an amount from $0 to $999,999,999.99, in whole cents, but found \"{amount}\""
+  }
+
+  for rest in ["$50", "fee", "fee $50 per child", "fee 5% of income", "fee $5 + $6"] {
+    expect refusal("minimum {rest}") == `expected a line like "minimum fee $50"`
+  }
+}
+
 test "rules may be for one size or several" {
   expect read("for 2 people") == :sizes(Sizes { least: 2, most: 2 })
   expect read("for 3 to 4 people") == :sizes(Sizes { least: 3, most: 4 })
