@@ -132,6 +132,47 @@ test "a mistake is refused with --changes too" with scenarios {
   })
 }
 
+test "a second minimum, or one under a household, is refused at its line" with scenarios {
+  twice = """
+    title Two minimums
+    period month
+    chart $0.00 to $2,000.00
+    old schedule Now
+      bracket from $0.00 copay 7% of income
+    new schedule Proposed
+      bracket from $0.00 copay 7% of income
+      minimum fee $50.00
+      minimum fee $30
+    household Parent
+      people 2
+      children 1
+      price $1,200.00
+    """
+  misplaced = """
+    title A minimum under a household
+    period month
+    chart $0.00 to $2,000.00
+    old schedule Now
+      bracket from $0.00 copay 7% of income
+    new schedule Proposed
+      bracket from $0.00 copay 7% of income
+      minimum fee $50.00
+    household Parent
+      people 2
+      children 1
+      price $1,200.00
+      minimum fee $30
+    """
+  with_tool(() => {
+    scenarios.write_file("twice", twice)
+    scenarios.write_file("misplaced", misplaced)
+    expect run_command("twice --report")
+      == refused(1, "twice, line 9: the minimum fee was already given")
+    expect run_command("misplaced --report")
+      == refused(1, "misplaced, line 13: this line belongs under a schedule")
+  })
+}
+
 test "the rules are never overwritten" with scenarios {
   with_tool(() => {
     expect run_command("fees -o ./fees") == refused(2, "the output would overwrite the rules")
