@@ -89,3 +89,14 @@ END
 expect_count report '^    more  *\$10,000.00  *no end  *\$999,999,999.99 .* +\$1,000.00$' 1
 "$PROGRAM" close --changes -o chart.svg
 expect_count chart.svg '<title>The family pays ' 1
+
+# A minimum of $1,000,000 hides the first 10,000 old steps, and all 500 new slopes.
+awk '{ print } / schedule / { print "minimum fee $1,000,000" }' rules > floored
+
+"$PROGRAM" floored --report --changes > report
+expect_count report '^ *Bracket over' 10000
+expect_count report '^ *1  *\$400,040,000.01  *\$400,040,100.00 ' 1
+expect_count report '^ *1  *\$999,999,999.99  *off the chart ' 1
+expect_count report '^    less  *\$400,040,000.01  *\$999,999,999.98 .* -\$1,000,000.00$' 1
+"$PROGRAM" floored --changes -o chart.svg
+expect_count chart.svg '<g><title>Up to .* worse off' 10001
