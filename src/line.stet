@@ -203,6 +203,8 @@ pub fn corners(budget: Budget, left: Cents, right: Cents) -> List<Cents> {
       found[0] == left and found[found.size - 1] == first - 1
     }
 
+    decreases right - first
+
     last = budget.stretch_end(first, right)
     found.push(first)
     if last > first { found.push(last) }

@@ -47,17 +47,24 @@ proof fn charge_is_straight(budget: Budget, charge: Charge, first: Int, earnings
   reductions_are_straight(budget.rules.reductions, first, earnings)
 }
 
-// The payment keeps up with a raise just when the rate is 100% or more, and the price isn't
-// reached.
-spec fn is_falling(budget: Budget, charge: Charge, first: Int) -> Bool {
-  owed(budget, charge, first) < budget.household.price * 1_000_000
-    and slope(budget, charge, first) > 1_000_000
+// The charge has reached the minimum, but not the price, so the payment grows along with it.
+spec fn pays_the_charge(budget: Budget, charge: Charge, first: Int) -> Bool {
+  budget.rules.minimum * 1_000_000
+    <= owed(budget, charge, first)
+    < budget.household.price * 1_000_000
 }
 
-// The charge is over the price of care all along the stretch, or else nowhere on it.
+// The payment outruns a raise just when it grows, at a rate that's over 100%.
+spec fn is_falling(budget: Budget, charge: Charge, first: Int) -> Bool {
+  pays_the_charge(budget, charge, first) and slope(budget, charge, first) > 1_000_000
+}
+
+// Along the stretch, the charge crosses neither the minimum fee nor the price of care.
 spec fn keeps_to_one_side(budget: Budget, charge: Charge, first: Int, last: Int) -> Bool {
+  top_up = budget.rules.minimum * 1_000_000 - owed(budget, charge, first)
   subsidy = budget.household.price * 1_000_000 - owed(budget, charge, first)
-  subsidy <= 0 or slope(budget, charge, first) * (last - first) <= subsidy
+  rise = slope(budget, charge, first) * (last - first)
+  (top_up <= 0 or rise <= top_up) and (subsidy <= 0 or rise <= subsidy)
 }
 
 proof fn compare_two(budget: Budget, charge: Charge, first: Int, last: Int, low: Int, high: Int) {
@@ -145,7 +152,7 @@ proof fn point_is_near(budget: Budget, charge: Charge, first: Int, earnings: Int
   exact = owed(budget, charge, first)
   rate = slope(budget, charge, first)
   prove rate >= 0
-  if exact < budget.household.price * 1_000_000 {
+  if pays_the_charge(budget, charge, first) {
     rounding_stays_near(
       exact,
       rate,
@@ -194,7 +201,7 @@ proof fn stretch_grows_evenly(budget: Budget, charge: Charge, first: Int, last: 
   claim grows_evenly(budget, first, last)
 
   rate = slope(budget, charge, first)
-  step = if owed(budget, charge, first) < budget.household.price * 1_000_000 { rate } else { 0 }
+  step = if pays_the_charge(budget, charge, first) { rate } else { 0 }
   prove every earnings in first..=last {
     unrounded(budget, earnings) == unrounded(budget, first) + step * (earnings - first)
   } by {
