@@ -188,6 +188,9 @@ pub fn Budget.kept(self, earnings: Cents) -> Int {
   // Nobody pays more than their care costs, or less than nothing.
   claim earnings - @household.price <= result <= earnings
 
+  // Only a household that pays its full price can pay less than the minimum.
+  claim earnings - result >= @rules.minimum or earnings - result == @household.price
+
   @kept_in(@rules.tier_at(earnings), earnings)
 }
 
@@ -249,4 +252,32 @@ pub fn Budget.stretch_end(self, first: Cents, limit: Cents) -> Cents {
   proof stretch_is_straight(self, @rules.tiers[tier].charge, first, last)
   proof stretch_grows_evenly(self, @rules.tiers[tier].charge, first, last)
   last
+}
+
+spec fn is_without_minimum(without: Budget, budget: Budget) -> Bool {
+  without.household == budget.household
+    and without.rules.tiers == budget.rules.tiers
+    and without.rules.reductions == budget.rules.reductions
+    and without.rules.minimum == 0
+}
+
+// What a minimum does, going by the same household under the same rules without one.
+pub proof fn minimum_raises_only_lower_fees(without: Budget, budget: Budget, earnings: Cents) {
+  require is_without_minimum(without, budget)
+
+  spec minimum = budget.rules.minimum
+  spec price = budget.household.price
+  claim if without.exact_payment(earnings) < minimum * 1_000_000 {
+    budget.exact_payment(earnings) == min(minimum, price) * 1_000_000
+      and budget.payment(earnings) == min(minimum, price)
+  } else {
+    budget.exact_payment(earnings) == without.exact_payment(earnings)
+      and budget.payment(earnings) == without.payment(earnings)
+  }
+}
+
+// A minimum never makes a raise lose money, or lose more than it did.
+pub proof fn minimum_makes_no_cliff(without: Budget, budget: Budget, low: Cents, high: Cents) {
+  require is_without_minimum(without, budget) and low <= high
+  claim budget.kept(low) - budget.kept(high) <= max(without.kept(low) - without.kept(high), 0)
 }
