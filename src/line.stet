@@ -197,6 +197,7 @@ pub fn corners(budget: Budget, left: Cents, right: Cents) -> List<Cents> {
 
   var found = List<Cents>(), first = left
   loop {
+    // The corners so far go from `left` to the cent before `first`.
     invariant if found.size == 0 {
       first == left
     } else {

@@ -162,8 +162,6 @@ proof fn point_is_near(budget: Budget, charge: Charge, first: Int, earnings: Int
       earnings - middle,
       last - end,
     )
-  } else {
-    prove middle - start == earnings - first and end - start == width
   }
 }
 
