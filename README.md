@@ -79,6 +79,7 @@ A rules file has the chart's settings, an old and a new schedule, and one or mor
 | `bracket over $2,000 copay …` | The same, but $2,000.00 itself stays in the bracket below. |
 | `copay …` | Any of `$20`, `$100 per child`, `7% of income` and `10% of price`, joined by `+`. |
 | `reduce by 40% of income over $3,200` | The family also pays that much, in every bracket. With `up to $4,000` at the end, it stops growing there. Reductions add up. |
+| `minimum fee $50` | In every bracket, the household pays at least this much, but never more than the price. See below. |
 | `cutoff from $4,400`, `cutoff over $4,400` | The family pays the full price. It comes after the brackets. |
 | `for 2 people`, `for 3 to 4 people`, `for 5 or more people` | In a schedule, the rules under it are only for households of that size. See examples/proposal.txt. |
 | `people`, `children`, `price` | A household's size, how many of its children are in care, and what all their care costs with no subsidy. |
@@ -89,10 +90,32 @@ under a billion dollars. Percentages have up to four places, and go up to 1,000%
 Money left is earnings less what the family pays for care. Taxes and other benefits aren't counted.
 NOTES.md has the other rules, such as how the payment is rounded.
 
+## A minimum fee
+For "7% of income, but at least $50", write:
+
+    new schedule Proposed fees
+      bracket from $0  copay 7% of income
+      minimum fee $50
+
+Where the copay and the reductions come to less than the minimum before rounding, the fee is the
+minimum instead, even in a bracket whose copay is $0. It's never added on top. It's one amount for
+the whole household, for the file's period. **A family whose care costs less than the minimum pays
+only the price,** and past a cutoff every family pays the price, as before.
+
+The line may stand anywhere among a schedule's rules, which still need a bracket or a cutoff. A
+schedule can have one minimum, or if it has `for` lines, one under each of them.
+
+The lines, loss ranges, jumps, warning and `--changes` all go by the fee with its minimum. Where a
+growing fee passes the minimum, the line bends, with no dots. A step between two fees that are both
+raised to the minimum is neither a jump nor a loss.
+
 ## What's proved and what's tested
 **Proved,** for any rules once they're read, and any earnings on the chart:
 - What a family keeps follows the rules at every cent, with each threshold on its stated side. It
   never pays more than the price of care, or less than nothing.
+- A fee that's under the minimum is brought up to it, or to the price of care if that's lower. Any
+  other fee is what it would be with no minimum. A minimum never makes a raise lose money, or lose
+  more than it would without one.
 - Earnings are in a loss range just when earning less would leave more. Each range ends where the
   earlier best is first regained, or else is flagged as running off. Its earlier best and its lowest
   point are exact, and the ranges are in order.
@@ -128,7 +151,8 @@ and the warning's raise, in cents (`Line.new` in src/line.stet, `find` in src/ch
 `ChangeLine.new` in src/change_line.stet). What comes before and after that is **only tested:**
 - **Reading the file.** Generated files, with amounts up to the largest, have to be read as they
   were meant, with each household given its size's rules. With a wrong, extra or missing word
-  in any line but a name or a comment, they have to be refused at that line.
+  in any line but a name or a comment, they have to be refused at that line. So does a second
+  minimum fee. These files, which the tests below use too, have rules with a minimum and without.
 - **The printed amounts.** On generated files whose charts are a few dollars wide, the report and
   the SVG's tables are compared with a plain model that tries every cent. A worst loss has to be true
   of its whole range, even one that goes on past the chart, or else say "at least".
