@@ -110,45 +110,51 @@ growing fee passes the minimum, the line bends, with no dots. A step between two
 raised to the minimum is neither a jump nor a loss.
 
 ## What's proved and what's tested
-**Proved,** for any rules once they're read, and any earnings on the chart:
+**Proved,** for any rules once they're read:
 - What a family keeps follows the rules at every cent, with each threshold on its stated side. It
   never pays more than the price of care, or less than nothing.
 - A fee that's under the minimum is brought up to it, or to the price of care if that's lower. Any
-  other fee is what it would be with no minimum. A minimum never makes a raise lose money, or lose
-  more than it would without one.
-- Earnings are in a loss range just when earning less would leave more. Each range ends where the
-  earlier best is first regained, or else is flagged as running off. Its earlier best and its lowest
-  point are exact, and the ranges are in order.
+  other fee stays as it was.
+- Adding a minimum never turns a harmless raise into a loss, or makes a loss larger.
+- Earnings on the chart are in a loss range if, and only if, earning less would leave more. Each
+  range ends where the earlier best is first regained, or else is flagged as running off the chart.
+- The loss ranges are in order, and each has its exact earlier best and worst loss. For a range that
+  runs off the chart, that's only the worst up to the chart's end.
 - The line goes from one end of the chart to the other, and misses no bend: at every cent, it's less
-  than a cent from what the family keeps. No piece of it crosses a threshold, so none slopes across
-  a jump.
-- A threshold on the chart is listed as a jump, once and in order, just when its two sides differ.
-  The closed dot's amount is what the family really keeps there, and the open dot's is the other
-  side.
-- Past the chart's end, up to $999,999,999.99, a raise is found for the warning just when some
-  one-cent raise there loses money. It's the first of them, and both its amounts are exact. With no
-  loss range and no such raise, no raise of any size loses money from the chart's start to that
-  limit.
-- Working all that out always finishes, with no overflow or other panic. That says nothing of how
-  much time or memory it takes. The time grows with the square of the number of reductions, even
-  those past the chart's end.
+  than a cent from what the family keeps. It never slopes across a jump.
+- A threshold on the chart is listed as a jump if, and only if, its two sides differ. Each is listed
+  once, in order. The closed dot's amount is what the family really keeps there, and the open dot's
+  is the other side.
+- If any one-cent raise past the chart's end loses money, up to $999,999,999.99, the first of them
+  is found for the warning. Otherwise none is.
+- With no loss range and no warning, no raise of any size loses money from the chart's start to
+  $999,999,999.99. That says nothing of earnings below the chart's start.
+- Finding the line, jumps, loss ranges and warning always finishes, with no overflow or other crash.
 
 **Proved of `--changes`,** for any two schedules, and all earnings from $0 to $999,999,999.99:
 - At every cent of a "more" range the family really pays more, and at every cent of a "less" range
   it really pays less. Everywhere else its two payments are at most a cent apart.
 - Each range starts and ends at its exact cent, none is missed, and they're in order. "Largest at"
-  and its two payments are exact, and the change is never more than a cent larger in that range.
-- Finding the ranges always finishes, with no overflow or other panic. With thousands of reductions,
-  the option can make the command take several times as long.
-- Each closed dot has the real change at its amount, and at least one open dot that differs from it.
-  Which thresholds get dots, the open dots' amounts and the line itself are only tested.
+  and its two payments are exact. Nowhere in the range is the change more than a cent larger than
+  the one that's listed.
+- Finding the ranges always finishes, with no overflow or other crash.
+- In the plot of the change, each closed dot has the real change at its amount, and at least one
+  open dot that differs from it. Which thresholds get dots, the open dots' amounts and that plot's
+  line are only tested.
 
-It's also proved that nothing is saved unless the reader has accepted the whole rules file, and the
-output was found not to be that same file.
+**Proved of saving:** nothing is saved until the whole rules file has been read and accepted, and a
+check has found that the output isn't that same file.
 
-The proofs about amounts start after the file is read, and stop at the line's corners, jumps, ranges
-and the warning's raise, in cents (`Line.new` in src/line.stet, `find` in src/changes.stet and
-`ChangeLine.new` in src/change_line.stet). What comes before and after that is **only tested:**
+**The proofs about amounts start after the file is read, and stop before anything is printed or
+drawn** (at `Line.new` in src/line.stet, `find` in src/changes.stet and `ChangeLine.new` in
+src/change_line.stet). The drawing isn't exact to the cent: places are rounded to a hundredth of a
+pixel, which is 10 to 20 cents on a $6,000 chart. Take exact amounts from the tables.
+
+Nothing is proved about time or memory. The time grows with the square of the number of reductions,
+even those past the chart's end. With thousands of them, `--changes` can make the command take
+several times as long.
+
+**Only tested:**
 - **Reading the file.** Generated files, with amounts up to the largest, have to be read as they
   were meant, with each household given its size's rules. With a wrong, extra or missing word
   in any line but a name or a comment, they have to be refused at that line. So does a second
