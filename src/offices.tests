@@ -1,5 +1,6 @@
 // Makes up rules files, written as staff might, along with the Plan that each one means.
 import random { Rng }
+import unicode
 import ./fees { Budget, Charge, Copay, Household, Reduction, Rules, Side, Threshold, Tier }
 import ./line { Span }
 import ./plan { Plan, Sample }
@@ -77,12 +78,35 @@ fn Writer.office(edit self) -> Office {
   }
 }
 
-// Adds indents, blank lines and comments, which mean nothing.
+// The number of the first rule that steps back out of an indented "for" block. This doesn't call
+// the program's code.
+pub fn line_stepping_out(lines: [Text]) -> Int? {
+  var block = List<Int>()  // the indents of a "for" line, and of the rules under it so far
+  for index, written in lines {
+    words = unicode.words(written)
+    keyword = words.first() else continue
+    indent = written.cut_text(keyword).0.char_count()
+    match keyword {
+      "#" => {}
+      "for" => block = [indent]
+      "bracket" | "cutoff" | "reduce" | "minimum" => if not block.is_empty() {
+        block.push(indent)
+        if indent <= block[0] < block[1] { return index + 1 }
+      }
+      else => block.clear()
+    }
+  }
+
+  none
+}
+
+// Adds indents, blank lines and comments, which leave the meaning as it was.
 fn Writer.untidy(edit self, lines: [Text]) -> List<Text> {
   var written = List<Text>()
   for words in lines {
     if @rng.chance(0.1) { written.push(@one_of(["", "# cutoff from $0", " #"])) }
     written.push(@one_of(["", "  ", "\t"]) + words + @one_of(["", "", " ", "\r"]))
+    while line_stepping_out(written) is some(number) { written[number - 1].insert(0, " ") }
   }
 
   written

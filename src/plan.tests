@@ -1,5 +1,5 @@
 import random
-import ./offices { Scale, office }
+import ./offices { Scale, line_stepping_out, office }
 import ./samples { cutoff, flat }
 
 const valid = """
@@ -252,4 +252,24 @@ test "a minimum that steps back out is refused, even after a comment and a blank
     """
 
   expect read(rules) fails Mistake { line_number: 9, message: stepped_out }
+}
+
+// Counting these by their bytes, or by how wide they look, would put them in other orders.
+const indents: List<Text> = ["", " ", "\t", "\u{3000}", "  ", "\u{a0}\t", "   ", " \t  "]
+
+test "an indent changes nothing, but that a rule which steps out is refused" (
+  seed: Int,
+  scale: Scale,
+) {
+  written = office(seed, scale)
+  var rng = random.new(seed), lines = copy written.lines
+  for index, words in written.lines {
+    lines[index] = indents[rng.below(indents.size)] + words.trim_start()
+    if line_stepping_out(lines) is some(number) {
+      expect refused_line(lines) == number
+      lines[index] = words
+    } else {
+      expect read(lines.join("\n") + "\n") == written.plan
+    }
+  }
 }
