@@ -26,6 +26,8 @@
 11. A fee that's under the schedule's minimum before rounding is brought up to it, as far as rule 2
     allows. Any other fee stays as it was.
 12. The picture bends where the fee does, so the line is less than a cent from what the family keeps.
+13. A rule that steps back out of an indented `for` block is refused, and never given to only some
+    sizes.
 
 ## Other rules that a user would notice
 - The copayment and the reductions are added exactly, and brought up to any minimum fee. The total
@@ -56,6 +58,7 @@
   be too thin to see is widened.
 - A schedule that has `for` lines must have all its rules under them, with no size covered twice,
   and must cover every sample household. So a minimum fee above its first `for` line is refused.
+- Any kind of space counts as one character of indent, even a no-break space.
 - A second minimum fee for the same rules is refused even if the two are equal, or one is $0.
 - A schedule with no subsidy is written `cutoff from $0`.
 - A name takes the rest of its line, even a `#` or words that look like a rule.

@@ -84,8 +84,14 @@ A rules file has the chart's settings, an old and a new schedule, and one or mor
 | `for 2 people`, `for 3 to 4 people`, `for 5 or more people` | In a schedule, the rules under it are only for households of that size. See examples/proposal.txt. |
 | `people`, `children`, `price` | A household's size, how many of its children are in care, and what all their care costs with no subsidy. |
 
-A line that begins with `#` is a comment, and indents don't matter. Amounts are in whole cents and
-under a billion dollars. Percentages have up to four places, and go up to 1,000%.
+A line that begins with `#` is a comment. Amounts are in whole cents and under a billion dollars.
+Percentages have up to four places, and go up to 1,000%.
+
+A rule that's meant for every size has to go under each `for` line. Where the first rule under a
+`for` line is indented more than that line, every later rule under it must be too, or it's refused.
+Each character of indent counts as one, even a tab, and comments and blank lines don't count.
+Indents matter nowhere else, so **a file without them isn't protected:** a cutoff at the end of its
+schedule reaches only the sizes of the last `for` line.
 
 Money left is earnings less what the family pays for care. Taxes and other benefits aren't counted.
 NOTES.md has the other rules, such as how the payment is rounded.
@@ -159,6 +165,8 @@ several times as long.
   were meant, with each household given its size's rules. With a wrong, extra or missing word
   in any line but a name or a comment, they have to be refused at that line. So does a second
   minimum fee. These files, which the tests below use too, have rules with a minimum and without.
+  Indenting any line differently has to change nothing, unless a rule then steps back out of an
+  indented `for` block, and that rule has to be refused.
 - **The printed amounts.** On generated files whose charts are a few dollars wide, the report and
   the SVG's tables are compared with a plain model that tries every cent. A worst loss has to be true
   of its whole range, even one that goes on past the chart, or else say "at least".

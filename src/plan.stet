@@ -1,4 +1,5 @@
 // Reads a whole rules file, and checks that its lines make sense together.
+import unicode
 import ./fees { Budget, Count, Household, Reduction, Rules, Tier }
 import ./line { Span }
 import ./money { Cents }
@@ -19,7 +20,8 @@ pub data Plan {
 // It has no line number if it's about something that the file lacks.
 pub data Mistake { line_number: Int?, message: Text }
 
-data Entry { line_number: Int, statement: Statement }
+// The indent is a count of characters, so a tab is one.
+data Entry { line_number: Int, indent: Int, statement: Statement }
 
 // The rules for some sizes of household. No two tables of a schedule share a size.
 data Table { sizes: Sizes, rules: Rules }
@@ -72,7 +74,10 @@ fn entries_of(text: Str) -> List<Entry> {
   for index, words in text.trim_prefix("\u{feff}").lines() {
     line_number = index + 1
     found = statement.read(words) catch e { fail Mistake { line_number, message: e.message } }
-    if found is some(stated) { entries.push(Entry { line_number, statement: stated }) }
+    indent = unicode.split_prefix_where(words, c => c.is_space()).0.char_count()
+    if found is some(stated) {
+      entries.push(Entry { line_number, indent, statement: stated })
+    }
   }
 
   entries
@@ -112,6 +117,12 @@ fn schedule(name: Str, section: [Entry]) -> Schedule {
 fn rules(section: [Entry]) -> Rules {
   var tiers = List<Tier>(), reductions = List<Reduction>(), minimum: Cents? = none
   for entry in section[1..] {
+    if entry.steps_out_of(section) {
+      fail entry.mistake(
+        `this rule isn't indented like those above it. Put it under each "for" line that it's meant for`
+      )
+    }
+
     match entry.statement {
       :tier(tier) => {
         if why_not_next(tiers, tier) is some(reason) { fail entry.mistake(reason) }
@@ -128,6 +139,14 @@ fn rules(section: [Entry]) -> Rules {
   }
 
   Rules { tiers, reductions, minimum: minimum else 0 }
+}
+
+// A rule that steps back out of an indented "for" block looks as if it were for every size.
+fn Entry.steps_out_of(self, section: [Entry]) -> Bool {
+  heading = section[0]
+  heading.statement is :sizes(_)
+    and @statement is :tier(_) | :reduction(_) | :minimum(_)
+    and @indent <= heading.indent < section[1].indent
 }
 
 fn why_not_next(tiers: [Tier], tier: Tier) -> Text? {

@@ -77,7 +77,7 @@ test "a line that's repeated or misplaced isn't skipped" {
 test "a minimum is only for its own schedule and sizes" {
   text = valid
     .replace("for 2 people", "for 2 people\nminimum fee $20")
-    .replace("copay $50", "copay $50\nminimum fee $30")
+    .replace("copay $50", "copay $50\n    minimum fee $30")
   (people, minimum) = each((2, 20_00), (3, 30_00))
   sample = read(text.replace("people 3", "people {people}")).samples[0]
   expect sample.under_old.rules.minimum == 0
@@ -102,7 +102,7 @@ test "a minimum has to stand with a bracket or a cutoff" {
 }
 
 test "a minimum of $0 reads the same as none" {
-  expect read(valid.replace("copay $50", "copay $50\nminimum fee $0")) == read(valid)
+  expect read(valid.replace("copay $50", "copay $50\n    minimum fee $0")) == read(valid)
 }
 
 test "a line that can't be read is reported before lines that don't fit together" {
@@ -272,4 +272,9 @@ test "an indent changes nothing, but that a rule which steps out is refused" (
       expect read(lines.join("\n") + "\n") == written.plan
     }
   }
+}
+
+test "a line that steps out, but isn't a rule, is still told where it belongs" {
+  expect mistake_with("copay $50", "copay $50\nprice $1")
+    == "10: this line belongs under a household"
 }
