@@ -174,9 +174,11 @@ test "changes below and past the chart are listed" {
 
       Old: Now
         No raise on this chart loses money.
+        Before this chart, a raise from $1,000.00 to $1,000.01 loses money.
 
       New: Proposed
         No raise on this chart loses money.
+        Before this chart, a raise from $1,000.00 to $1,000.01 loses money.
         Past this chart, a raise from $4,999.99 to $5,000.00 loses money.
 
       Change from old to new, at all earnings
