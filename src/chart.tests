@@ -198,7 +198,7 @@ test "the words around each plot match a walk over every cent" (seed: Int) {
 }
 
 // A walk over every cent is too slow for the larger scales, but the two can still be compared.
-test "the picture and the report give each plot the same warning" (seed: Int, scale: Scale) {
+test "the picture and the report give each plot the same warnings" (seed: Int, scale: Scale) {
   shown = plan.read(office(seed, scale).text())
   picture = viewer.read(draw(shown))
   var drawn = List<Text>()
@@ -213,7 +213,8 @@ test "the picture and the report give each plot the same warning" (seed: Int, sc
 }
 
 fn labels_and_warnings(lines: [Text]) -> List<Text> {
-  lines.filter(words => ["Family", "Old:", "New:", "Past"].any(start => words.starts_with(start)))
+  starts = ["Family", "Old:", "New:", "Before", "Past"]
+  lines.filter(words => starts.any(start => words.starts_with(start)))
 }
 
 fn Panel.check_change_line(self, traced: ChangeLine) {

@@ -2,7 +2,7 @@
 import ./fees { Budget, Charge, Rules, Threshold, Tier }
 import ./line { Span }
 import ./offices { dollars }
-import ./samples { model_drop_past, model_kept }
+import ./samples { model_drop_before, model_drop_past, model_kept }
 
 pub type Row = List<Text>
 
@@ -90,6 +90,10 @@ pub fn expected_rows(budget: Budget, span: Span) -> List<Row> {
   }
 
   rows.extend(ranges)
+  if model_drop_before(budget, span.first) is some(at) {
+    rows.push(["Before this chart, a raise from {dollars(at - 1)} to {dollars(at)} loses money."])
+  }
+
   if model_drop_past(budget, span.last) is some(at) {
     rows.push(["Past this chart, a raise from {dollars(at - 1)} to {dollars(at)} loses money."])
   }

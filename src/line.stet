@@ -56,10 +56,10 @@ pub fn Line.new(budget: Budget, span: Span) -> Line {
     }
   }
 
-  // Moving a cliff off the chart can't hide it. With no range and no warning, a family that's on
-  // the chart or above it loses nothing by a raise of any size.
+  // Moving a cliff off the chart can't hide it. With no range and no warning, a family loses
+  // nothing by a raise of any size, whatever it earns.
   claim if result.losses.is_empty() and result.drop_past_end is none {
-    never_falls(budget, span.first, 999_999_999_99)
+    never_falls(budget, 0, 999_999_999_99)
   }
 
   // No jump can look like a slope.

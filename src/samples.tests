@@ -118,6 +118,25 @@ pub fn model_kept(budget: Budget, earnings: Int) -> Int {
   if cents > price { earnings - price } else { earnings - cents }
 }
 
+// Where the lowest range begins, if it's regained at or below `start`, by trying every cent.
+pub fn model_drop_before(budget: Budget, start: Int) -> Int? {
+  // Below all the other rules only the first copay applies, and it loses nothing at 100% or less.
+  var calm = start
+  for tier in budget.rules.tiers[1..] { calm = min(calm, max(tier.start.amount - 1, 0)) }
+  for each in budget.rules.reductions { calm = min(calm, each.start) }
+  if budget.rules.tiers[0].charge is :copay(copay) and copay.of_income > 1_000_000 { calm = 0 }
+
+  var best = model_kept(budget, calm), begun: Int? = none
+  for earnings in calm..=start {
+    kept = model_kept(budget, earnings)
+    if kept >= best and begun is not none { return begun }
+    if kept < best and begun is none { begun = earnings }
+    best = max(best, kept)
+  }
+
+  none
+}
+
 // The lowest earnings above `end` that leave less than one cent lower does, by trying every cent.
 pub fn model_drop_past(budget: Budget, end: Int) -> Int? {
   // Past the last earnings in the rules, the copay and the reductions grow at one rate. A rate of
