@@ -17,7 +17,7 @@
 6. A mistake in the rules is refused, with its line. It's never guessed at or skipped.
 7. The "Past this chart" warning appears if, and only if, some one-cent raise to earnings past the
    chart's end, up to $999,999,999.99, loses money. It names the first such raise exactly.
-8. The report and the SVG give the same warning for the same household and schedule.
+8. The report and the SVG give the same warnings for the same household and schedule.
 9. At every cent of a "more" range the family really pays more under the new schedule, and at every
    cent of a "less" range it really pays less. Everywhere else its two payments are at most one cent
    apart.
@@ -28,6 +28,9 @@
 12. The picture bends where the fee does, so the line is less than a cent from what the family keeps.
 13. A rule that steps back out of an indented `for` block is refused, and never given to only some
     sizes.
+14. The "Before this chart" warning appears if, and only if, some loss range is regained at or below
+    the chart's start. It names exactly the one-cent raise that begins the lowest of them.
+15. With no loss range and neither warning, no raise from $0 to $999,999,999.99 loses money.
 
 ## Other rules that a user would notice
 - The copayment and the reductions are added exactly, and brought up to any minimum fee. The total
@@ -39,12 +42,11 @@
 - Earnings are whole cents. Below a `from` threshold, the earlier best is what's kept one cent under
   it, and not the open dot.
 - The earlier best is counted from $0, even if the chart starts higher. A range that began before
-  the chart is marked "starts off the chart". Nothing is said of one that ends below the chart's
-  start.
+  the chart is marked "starts off the chart".
 - For a range that runs off the chart, the worst loss is the worst as far as the chart goes, and is
   given as "at least" that much.
 - A second cliff that comes before the best is regained belongs to the same range.
-- The warning is a line of its own, directly under the loss ranges or "No raise on this chart loses
+- Each warning is a line of its own, directly under the loss ranges or "No raise on this chart loses
   money." In the SVG it's at least as easy to see as that sentence, even with the largest amounts.
 - A threshold whose two sides leave the same amount has no dots.
 - A household's two plots share one scale. Different households may not. The plot of the change has

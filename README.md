@@ -13,7 +13,7 @@ of earnings where earning less would leave more, and lists the ranges and jumps 
 
 It exits with 1 for a mistake in the rules, and with 2 for a bad option or a file that it can't use.
 
-## A loss past the chart's end
+## A loss that's off the chart
 Only losses on the chart are shaded. If a one-cent raise to earnings past its end would lose money,
 the report and the SVG both warn of it, under that household's loss ranges for that schedule:
 
@@ -24,6 +24,14 @@ goes as far as $999,999,999.99, and only the first such raise is named. A range 
 chart gets a warning only if there's a further drop past the end.
 
 **To see the loss, raise the chart's end** above the amounts in the warning.
+
+If any loss range is regained at or below the chart's start, another warning names the one-cent
+raise that begins the lowest of them. It stands in the same place, or directly above the other:
+
+    Before this chart, a raise from $2,000.00 to $2,000.01 loses money.
+
+A range that starts off the chart and is listed doesn't call for it. **To see the loss, lower the
+chart's start** below the amounts in the warning.
 
 ## Who pays more and who pays less
 `--changes` gives each household a third part, in the report and the SVG:
@@ -111,7 +119,7 @@ only the price,** and past a cutoff every family pays the price, as before.
 The line may stand anywhere among a schedule's rules, which still need a bracket or a cutoff. A
 schedule can have one minimum, or if it has `for` lines, one under each of them.
 
-The lines, loss ranges, jumps, warning and `--changes` all go by the fee with its minimum. Where a
+The lines, loss ranges, jumps, warnings and `--changes` all go by the fee with its minimum. Where a
 growing fee passes the minimum, the line bends, with no dots. A step between two fees that are both
 raised to the minimum is neither a jump nor a loss.
 
@@ -133,9 +141,11 @@ raised to the minimum is neither a jump nor a loss.
   is the other side.
 - If any one-cent raise past the chart's end loses money, up to $999,999,999.99, the first of them
   is found for the warning. Otherwise none is.
-- With no loss range and no warning, no raise of any size loses money from the chart's start to
-  $999,999,999.99. That says nothing of earnings below the chart's start.
-- Finding the line, jumps, loss ranges and warning always finishes, with no overflow or other crash.
+- If any loss range is regained at or below the chart's start, the one-cent raise that begins the
+  lowest of them is found for the other warning. Otherwise none is.
+- With no loss range and neither warning, no raise of any size from $0 to $999,999,999.99 loses
+  money for that household under that schedule. Sizes with no sample household aren't examined.
+- Finding the line, jumps, loss ranges and warnings always finishes, with no overflow or other crash.
 
 **Proved of `--changes`,** for any two schedules, and all earnings from $0 to $999,999,999.99:
 - At every cent of a "more" range the family really pays more, and at every cent of a "less" range
@@ -170,9 +180,9 @@ several times as long.
 - **The printed amounts.** On generated files whose charts are a few dollars wide, the report and
   the SVG's tables are compared with a plain model that tries every cent. A worst loss has to be true
   of its whole range, even one that goes on past the chart, or else say "at least".
-- **The printed warning.** It's compared with that model too. On generated charts of any width, the
-  report and the SVG have to give the same one. In the SVG it has to be bold, as large as "No raise
-  on this chart loses money.", and inside its column, even with the largest amounts.
+- **The printed warnings.** They're compared with that model too. On generated charts of any width,
+  the report and the SVG have to give the same ones. In the SVG each has to be bold, as large as "No
+  raise on this chart loses money.", and inside its column, even with the largest amounts.
 - **The picture.** On generated files and the example, each line, dot, band and arrow has to be where
   the SVG's own axis labels say. A small painter in the tests applies its style sheet, to check that
   open dots are hollow, closed dots are solid, and each shade covers what it should. Going by

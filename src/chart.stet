@@ -174,10 +174,10 @@ fn Column.add_findings(edit self, traced: Line) {
     @add_table("warning bold", wording.loss_table(traced.losses))
   }
 
-  // Unlike a name, this never shrinks. Its longest form fits, though `text_width` guesses not.
-  if traced.drop_past_end is some(drop) {
+  // Unlike a name, a warning never shrinks. Its longest form fits, though `text_width` guesses not.
+  for warning in wording.warnings(traced) {
     @y += 19.5
-    @parts.push(svg.text("warning bold", @left, @y, wording.warning(drop), 13.0))
+    @parts.push(svg.text("warning bold", @left, @y, warning, 13.0))
   }
 
   if not traced.jumps.is_empty() { @add_table("plain", wording.jump_table(traced.jumps)) }

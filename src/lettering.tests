@@ -160,6 +160,28 @@ test "the warning is as large and bold as the all-clear, and in its column, at a
   }
 }
 
+test "a warning of a loss before the chart looks like the other, and is directly above it" {
+  at = each(1, 100_000_00, 999_999_999_90)
+  steps = "bracket from {dollars(at)} copay $100.02\ncutoff from $999,999,999.99"
+  picture = picture_of(
+    rules
+      .replace("$0 to $6,000", "{dollars(at + 1)} to {dollars(at + 5)}")
+      .replace("cutoff over $3,000", steps)
+      .replace("copay $50", "copay $100\n{steps}")
+  )
+  expect crowded(picture) == []
+
+  for half in Half.all {
+    panel = picture.panel(0, half)
+    [all_clear, before, past] = panel.shapes.filter(shape => shape.words.ends_with("loses money."))
+      else panic("each schedule has no range, and both warnings")
+    expect before.words.starts_with("Before this chart")
+    expect all_clear.place().y < before.place().y < past.place().y
+    expect before.attributes.all((name, value) => name == "y" or past.attributes.get(name) == value)
+    expect extent_of(before).right < panel.bottom_right.x
+  }
+}
+
 // The words and the arrow that mark a range as going off the chart.
 fn marks(picture: Picture) -> List<Extent> {
   var found = List<Extent>()

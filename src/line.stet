@@ -23,7 +23,8 @@ pub data Line {
   runs: List<Run>,
   jumps: List<Jump>,
   losses: List<Loss>,
-  drop_past_end: Raise?,  // the first one-cent raise past the chart's end that loses money
+  drop_before_start: Raise?,  // the one-cent raise that begins the lowest range below the chart
+  drop_past_end: Raise?,      // the first one-cent raise past the chart's end that loses money
 }
 
 // The closed dot: what the household really keeps at the threshold's amount.
@@ -40,6 +41,7 @@ pub fn Line.new(budget: Budget, span: Span) -> Line {
   claim are_the_runs(result.runs, budget, span)
   claim are_the_jumps(result.jumps, budget, span)
   claim are_the_losses(result.losses, budget, span)
+  claim is_the_drop_before(result.drop_before_start, budget, span)
   claim is_the_drop_past(result.drop_past_end, budget, span)
 
   // Whatever a family earns, it can find what it keeps on the line.
@@ -58,7 +60,9 @@ pub fn Line.new(budget: Budget, span: Span) -> Line {
 
   // Moving a cliff off the chart can't hide it. With no range and no warning, a family loses
   // nothing by a raise of any size, whatever it earns.
-  claim if result.losses.is_empty() and result.drop_past_end is none {
+  claim if result.losses.is_empty()
+      and result.drop_before_start is none
+      and result.drop_past_end is none {
     never_falls(budget, 0, 999_999_999_99)
   }
 
@@ -74,10 +78,15 @@ pub fn Line.new(budget: Budget, span: Span) -> Line {
   runs = runs_on(budget, span)
   proof runs_show_all(runs, budget, span)
   proof runs_cross_nothing(runs, budget, span)
+
+  // The search starts from no earnings, to find the ranges and earlier bests left of the chart.
+  found = losses.find(budget, span.last)
+  proof filter_keeps_order(found, span)
   Line {
     runs,
     jumps: jumps_on(budget, span),
-    losses: losses_on(budget, span),
+    losses: found.filter(loss => loss.last >= span.first),
+    drop_before_start: drop_before(found, span),
     drop_past_end: drop_past(budget, span),
   }
 }
@@ -121,13 +130,10 @@ fn jumps_on(budget: Budget, span: Span) -> List<Jump> {
   jumps
 }
 
-fn losses_on(budget: Budget, span: Span) -> List<Loss> {
-  claim are_the_losses(result, budget, span)
-
-  // The search starts from no earnings, since the earlier best may be to the left of the chart.
-  found = losses.find(budget, span.last)
-  proof filter_keeps_order(found, span)
-  found.filter(loss => loss.last >= span.first)
+// Returns none unless the lowest range is regained by the chart's start.
+fn drop_before(ranges: [Loss], span: Span) -> Raise? {
+  lowest = try ranges.first()
+  if lowest.last < span.first { Raise { from: lowest.first - 1, to: lowest.first } } else { none }
 }
 
 // Looks as far as any chart could show.

@@ -1,6 +1,7 @@
 import ./fees { Copay, Reduction }
 import ./samples {
-  Drawn, Earnings, bracket, budget_of, cutoff, flat, model_drop_past, model_kept, percent,
+  Drawn, Earnings, bracket, budget_of, cutoff, flat, model_drop_before, model_drop_past, model_kept,
+  percent,
 }
 
 const chart = Span { first: 0, last: 6000_00 }
@@ -110,6 +111,16 @@ test "the drop past the end matches a walk over every cent" (
   span = Span { first, last: first + width + 1 }
   expect Line(budget, span).drop_past_end
     == model_drop_past(budget, span.last).map(to => Raise { from: to - 1, to })
+}
+
+test "the drop before the start matches a walk over every cent" (
+  drawn: Drawn,
+  first: Earnings,
+  width: Earnings,
+) {
+  budget = drawn.budget()
+  expect Line(budget, Span { first, last: first + width + 1 }).drop_before_start
+    == model_drop_before(budget, first).map(to => Raise { from: to - 1, to })
 }
 
 // Whether the straight line between two points passes within a cent of this one.

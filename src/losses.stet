@@ -51,9 +51,13 @@ pub fn find(budget: Budget, limit: Cents) -> List<Loss> {
     is_shaded(result, earnings) or beats_all_lower(budget, earnings)
   }
 
+  // Nothing is lost below the first range.
+  claim never_falls(budget, 0, if result.is_empty() { limit } else { result[0].first - 1 })
+
   var found = List<Loss>(), best_at: Cents = 0
   loop {
     invariant best_at <= limit and beats_all_lower(budget, best_at)
+    invariant never_falls(budget, 0, if found.is_empty() { best_at } else { found[0].first - 1 })
     invariant every loss in found { is_exact(loss, budget, limit) and loss.last < best_at }
     invariant every earnings in 0..=best_at {
       is_shaded(found, earnings) or beats_all_lower(budget, earnings)

@@ -26,7 +26,7 @@ fn findings(label: Str, traced: Line) -> Text {
     text.add(indented(wording.loss_table(traced.losses)))
   }
 
-  if traced.drop_past_end is some(drop) { text.add("    {wording.warning(drop)}\n") }
+  for warning in wording.warnings(traced) { text.add("    {warning}\n") }
   if not traced.jumps.is_empty() { text.add("\n{indented(wording.jump_table(traced.jumps))}") }
   text
 }

@@ -1,7 +1,7 @@
 // The sentences and tables that the report and the chart share.
 import ./changes { Change }
 import ./fees { Household }
-import ./line { Jump, Raise, Span }
+import ./line { Jump, Line, Raise, Span }
 import ./losses { Loss }
 import ./money { exact, max_cents }
 import ./plan { Plan }
@@ -11,8 +11,16 @@ pub const no_losses = "No raise on this chart loses money."
 pub const no_changes = "No payment changes, apart from rounding."
 pub const changes_label = "Change from old to new, at all earnings"
 
-pub fn warning(drop: Raise) -> Text {
-  "Past this chart, a raise from {exact(drop.from)} to {exact(drop.to)} loses money."
+// A line for each side of the chart that hides a loss.
+pub fn warnings(traced: Line) -> List<Text> {
+  var lines = List<Text>()
+  if traced.drop_before_start is some(drop) { lines.push(warning("Before", drop)) }
+  if traced.drop_past_end is some(drop) { lines.push(warning("Past", drop)) }
+  lines
+}
+
+fn warning(side: Str, drop: Raise) -> Text {
+  "{side} this chart, a raise from {exact(drop.from)} to {exact(drop.to)} loses money."
 }
 
 pub fn old_label(shown: Plan) -> Text { "Old: {shown.old_name}" }

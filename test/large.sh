@@ -50,6 +50,16 @@ for output in report chart.svg; do
   expect_count $output 'Past this chart, a raise from \$900,000,000.00 to \$900,000,000.01 ' 1
 done
 
+# At the other end, the warning names the lowest of the 20,000 or 500 ranges below the chart.
+sed '1s/.*/chart $999,999,999.98 to $999,999,999.99/' rules > high
+
+"$PROGRAM" high --report > report
+"$PROGRAM" high -o chart.svg
+for output in report chart.svg; do
+  expect_count $output 'Before this chart, a raise from \$40,000.00 to \$40,000.01 ' 1
+  expect_count $output 'Before this chart, a raise from \$1,000,000.00 to \$1,000,000.01 ' 1
+done
+
 # With --changes, on the widest chart, two schedules of 20,000 brackets take turns to cost more.
 awk 'BEGIN {
   print "chart $0 to $999,999,999.99"

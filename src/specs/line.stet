@@ -141,6 +141,24 @@ spec fn is_drop(budget: Budget, earnings: Int) -> Bool {
   money_left(budget, earnings) < money_left(budget, earnings - 1)
 }
 
+// This is the first one-cent raise of all that loses money, and the loss is regained by the chart's
+// start. It's none just when any drop below the chart leaves the family short all the way to it.
+spec fn is_the_drop_before(found: Raise?, budget: Budget, span: Span) -> Bool {
+  match found {
+    some(raise) => raise.from == raise.to - 1
+      and is_drop(budget, raise.to)
+      and every earnings in 1..raise.to { not is_drop(budget, earnings) }
+      and any earnings in raise.to..=span.first {
+        money_left(budget, earnings) >= money_left(budget, raise.from)
+      }
+    none => every drop in 1..=span.first {
+      if is_drop(budget, drop) {
+        every earnings in drop..=span.first { not beats_all_lower(budget, earnings) }
+      }
+    }
+  }
+}
+
 // This is the first one-cent raise to earnings past the chart's end that loses money. It's none
 // just when there isn't one, up to the most that a chart can show.
 spec fn is_the_drop_past(found: Raise?, budget: Budget, span: Span) -> Bool {
