@@ -48,6 +48,27 @@ test "the example has a cliff that runs off the chart, and a loss with no jump" 
   expect words.contains("|2|$4,600.02|$5,618.86|$4,038.00|$222.00|$5,200.00|")
 }
 
+const thin_last_range = """
+  chart $0 to $4,000
+  old schedule Current
+    bracket from $0 copay $0
+  new schedule Proposed
+    bracket from $0 copay $0
+    bracket over $2,950 copay $1,000
+    cutoff from $4,000
+  household Ann
+    people 2
+    children 1
+    price $2,000
+  """
+
+test "a mark names its own range, even where it lies in another's band" {
+  expect words_of(draw(plan.read(thin_last_range))).contains("|range 2 runs off the chart|")
+
+  thin_first_range = thin_last_range.replace("$0 to $4,000", "$3,949 to $7,000")
+  expect words_of(draw(plan.read(thin_first_range))).contains("|range 1 starts off the chart|")
+}
+
 // Whether the plot has just these shapes of this class, each with just these corners.
 fn Panel.has(self, class: Str, expected: [List<Place>]) -> Bool {
   drawn = @all(class).map(shape => shape.places())
