@@ -144,10 +144,30 @@ fn Panel.check_ranges(self, traced: Line, span: line.Span) {
     expect is_near(label.place().x, (band[0].x + band[1].x) / 2.0)
   }
 
-  runs_on = traced.losses.any(loss => loss.first < span.first)
-  runs_off = traced.losses.any(loss => loss.runs_off)
-  expect @marker("runs-on", "starts off the chart") == if runs_on { Half.left } else { none }
-  expect @marker("runs-off", "runs off the chart") == if runs_off { Half.right } else { none }
+  @check_marks(traced, span)
+}
+
+// Each end of a range that's off the chart has a mark, with the number of that range's row in the
+// table. There are no other marks.
+fn Panel.check_marks(self, traced: Line, span: line.Span) {
+  rows = @rows()
+  var marks = 0
+  for loss in traced.losses {
+    row = rows.first_where(cells => cells.get(1) == dollars(loss.first))
+      else panic("a range has a row")
+    if loss.first < span.first {
+      expect @marker("runs-on", "range {row[0]} starts off the chart") == Half.left
+      marks += 1
+    }
+
+    if loss.runs_off {
+      expect @marker("runs-off", "range {row[0]} runs off the chart") == Half.right
+      marks += 1
+    }
+  }
+
+  expect @all("runs-on").size + @all("runs-off").size == marks
+  expect @shapes.count(shape => shape.is_plotted and shape.words.contains("off the chart")) == marks
 }
 
 // The edge that has this arrow, pointing out of the plot, with these words beside it.
