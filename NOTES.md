@@ -31,6 +31,7 @@
 14. The "Before this chart" warning appears if, and only if, some loss range is regained at or below
     the chart's start. It names exactly the one-cent raise that begins the lowest of them.
 15. With no loss range and neither warning, no raise from $0 to $999,999,999.99 loses money.
+16. Each "off the chart" mark names its own range, by its number in the table.
 
 ## Other rules that a user would notice
 - The copayment and the reductions are added exactly, and brought up to any minimum fee. The total
@@ -42,7 +43,7 @@
 - Earnings are whole cents. Below a `from` threshold, the earlier best is what's kept one cent under
   it, and not the open dot.
 - The earlier best is counted from $0, even if the chart starts higher. A range that began before
-  the chart is marked "starts off the chart".
+  the chart is marked "range 1 starts off the chart".
 - For a range that runs off the chart, the worst loss is the worst as far as the chart goes, and is
   given as "at least" that much.
 - A second cliff that comes before the best is regained belongs to the same range.

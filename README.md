@@ -33,6 +33,9 @@ raise that begins the lowest of them. It stands in the same place, or directly a
 A range that starts off the chart and is listed doesn't call for it. **To see the loss, lower the
 chart's start** below the amounts in the warning.
 
+A range that's only partly on the chart has a mark with its number from the table, such as "range 1
+starts off the chart" or "range 2 runs off the chart". The words may lie in another range's band.
+
 ## Who pays more and who pays less
 `--changes` gives each household a third part, in the report and the SVG:
 

@@ -117,7 +117,7 @@ fn Plot.shading(self, traced: Line) -> Html {
   feet = [@spot(@across.high, @up.low), @spot(@across.low, @up.low)]
   cover = svg.polygon("paper", traced.runs.flat_map(run => @spots(run)) + feet)
 
-  ranges = traced.losses.map(loss => @range(loss))
+  ranges = List.filled_by(traced.losses.size, index => @range(index + 1, traced.losses[index]))
   "{shortfalls}{cover}{ranges}"
 }
 
@@ -127,7 +127,7 @@ fn Plot.band(self, loss: Loss) -> Frame {
   Frame { ..@frame, left, width: right - left }
 }
 
-fn Plot.range(self, loss: Loss) -> Html {
+fn Plot.range(self, number: Int, loss: Loss) -> Html {
   band = @band(loss)
   left = Spot { x: band.left, y: @up.place(loss.best) }
   right = Spot { ..left, x: band.right() }
@@ -135,7 +135,8 @@ fn Plot.range(self, loss: Loss) -> Html {
 
   if loss.first < @across.low {
     parts.push(svg.arrowhead("runs-on", Spot { x: left.x + 9.0, y: band.top + 12.0 }, -9.0))
-    parts.push(svg.text("warning bold", left.x + 14.0, band.top + 16.0, "starts off the chart"))
+    words = "range {number} starts off the chart"
+    parts.push(svg.text("warning bold", left.x + 14.0, band.top + 16.0, words))
   } else {
     // This edge keeps a range visible even if it's only a few cents wide.
     parts.push(
@@ -145,9 +146,8 @@ fn Plot.range(self, loss: Loss) -> Html {
 
   if loss.runs_off {
     parts.push(svg.arrowhead("runs-off", Spot { x: right.x, y: band.bottom() - 14.0 }, 9.0))
-    parts.push(
-      svg.text("warning bold end", right.x - 5.0, band.bottom() - 10.0, "runs off the chart")
-    )
+    words = "range {number} runs off the chart"
+    parts.push(svg.text("warning bold end", right.x - 5.0, band.bottom() - 10.0, words))
   }
 
   svg.hinted(wording.describe(loss), Html.join(parts))

@@ -27,7 +27,7 @@ expect_count report '^ *501  *\$999,999,999.99  *off the chart ' 1
 
 "$PROGRAM" rules -o chart.svg
 expect_count chart.svg '<g><title>Up to .* worse off' 20501
-expect_count chart.svg '>runs off the chart<' 1
+expect_count chart.svg '>range 501 runs off the chart<' 1
 "$PROGRAM" rules | cmp - chart.svg
 
 # On the narrowest chart, the warning has to be found past 20,000 harmless brackets, or 500 slopes.
