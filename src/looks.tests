@@ -139,6 +139,32 @@ test "a loss is shaded, and more darkly between the line and the earlier best" (
   check_shading(picture, picture.panel(0, :right), sample.under_new, written.plan.span)
 }
 
+test "600 small steps don't look darker than a real cliff" {
+  steps = List.filled_by(600, step => "bracket from ${step * 100} copay ${step * 10}")
+  picture = picture_of("""
+    chart $0 to $90,000
+    old schedule Now
+      bracket from $0 copay $0
+    new schedule Proposed
+      {steps.join("\n")}
+      cutoff over $65,000
+    household Ann
+      people 2
+      children 1
+      price $14,000
+    """)
+
+  panel = picture.panel(0, :right)
+  expect panel.all("band").size == 600 and panel.all("best").size == 600
+
+  // The eye blends thin stripes, so this takes the average over a hundred pixels.
+  canvas = Canvas(panel.all("band") + panel.all("brink"), picture.style)
+  start = panel.at(10_000_00, 0)
+  seen = List.filled_by(1000, i => canvas.color_at(Place { ..start, x: start.x + F64(i) / 10.0 }))
+  cliff = canvas.color_at(panel.at(70_000_00, 0))
+  expect seen.sum(color => color.lightness()) / 1000.0 > cliff.lightness()
+}
+
 fn changes_picture_of(text: Str) -> Picture {
   viewer.read(chart.draw(plan.read(text), with_changes: true))
 }
