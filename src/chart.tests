@@ -2,6 +2,7 @@ import ./comparisons { change_rows }
 import ./findings { Row, expected_rows, with_ties_settled }
 import ./offices { Scale, dollars, office, short_scales }
 import ./report
+import ./samples { Few }
 import ./viewer { Half, Panel, Place, is_near }
 
 const rules = """
@@ -110,8 +111,7 @@ fn Panel.check_line(self, traced: Line, former: [Run]) {
 }
 
 fn Panel.check_ranges(self, traced: Line, span: line.Span) {
-  var bands = List<List<Place>>(), bests = List<List<Place>>(), brinks = List<List<Place>>()
-  var hints = List<Text>()
+  var bands = List<List<Place>>(), bests = List<List<Place>>(), hints = List<Text>()
   for loss in traced.losses {
     left = @at(max(loss.first, span.first), loss.best)
     right = @at(if loss.runs_off { span.last } else { loss.last + 1 }, loss.best)
@@ -119,7 +119,6 @@ fn Panel.check_ranges(self, traced: Line, span: line.Span) {
     top = Place { ..left, y: @top_left.y }
     bands.push([top, Place { ..right, y: @bottom_right.y }])
     bests.push([left, right])
-    if loss.first >= span.first { brinks.push([top, Place { ..left, y: @bottom_right.y }]) }
     end = if loss.runs_off {
       "to the end of the chart, and maybe more beyond it"
     } else {
@@ -133,7 +132,6 @@ fn Panel.check_ranges(self, traced: Line, span: line.Span) {
 
   expect @has("band", bands)
   expect @has("best", bests)
-  expect @has("brink", brinks)
   expect @all("band").map(band => band.hint) == hints
 
   // A band's number is its row in the table. The first always has room.
@@ -144,7 +142,29 @@ fn Panel.check_ranges(self, traced: Line, span: line.Span) {
     expect is_near(label.place().x, (band[0].x + band[1].x) / 2.0)
   }
 
+  @check_edges(traced, span)
   @check_marks(traced, span)
+}
+
+// Where each shape of this class starts, in whole hundredths of a pixel.
+fn Panel.lefts(self, class: Str) -> List<F64> {
+  @all(class).map(shape => (shape.place().x * 100.0).round())
+}
+
+// The dark edges are where ranges start, and at least 4 pixels apart. A range that starts on the
+// chart has one there, or less than 4 pixels before.
+fn Panel.check_edges(self, traced: Line, span: line.Span) {
+  edges = @lefts("brink")
+  bands = @lefts("band")
+  starts = bands.last_items(traced.losses.count(loss => loss.first >= span.first))
+  expect edges.all(edge => starts.has(edge))
+  expect every i in 1..edges.size { edges[i] - edges[i - 1] >= 400.0 }
+  expect starts.all(start => edges.any(edge => edge <= start < edge + 400.0))
+
+  for edge in @all("brink") {
+    [top, foot] = edge.places() else panic("an edge has two ends")
+    expect top.x == foot.x and is_near(top.y, @top_left.y) and is_near(foot.y, @bottom_right.y)
+  }
 }
 
 // Each end of a range that's off the chart has a mark, with the number of that range's row in the
@@ -209,6 +229,21 @@ test "the example's lines, dots and bands are where its labels say" {
 test "any chart's lines, dots and bands are where its labels say" (seed: Int, scale: Scale) {
   written = office(seed, scale)
   check_picture(written.text(), written.plan)
+}
+
+// Generated files have too few brackets to crowd a plot. Here a pixel is about six cents.
+test "ranges are drawn where the labels say, however close they are" (gaps: List<Few>, first: Few) {
+  var steps = "", at = 0
+  for index, gap in gaps {
+    at += gap + 2
+    steps.add("bracket from {dollars(at)} copay {dollars(20_03 + 3 * index)}\n")
+  }
+
+  text = rules
+    .replace("$0 to $1,000", "{dollars(first)} to $30")
+    .replace("cutoff over $400", steps)
+    .replace("5% of income", "$20\n{steps}")
+  check_picture(text, plan.read(text))
 }
 
 test "the words around each plot match a walk over every cent" (seed: Int) {

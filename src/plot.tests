@@ -107,3 +107,14 @@ test "bands are numbered, but for a number that has no room" {
   expect picture.contains(">1</text>") and picture.contains(">3</text>")
   expect not picture.contains(">2</text>")
 }
+
+test "an edge is left out if it's less than 4 pixels after the last that was drawn" {
+  starts = [0, 100, 103, 106, 110, 113]
+  budget = budget_of(90, List.filled_by(starts.size, i => flat(:from, starts[i], 3 * i)))
+
+  // A range that starts off the chart has no edge, so it doesn't crowd out the next.
+  (first, expected) = each((0, "100.00 106.00 110.00"), (101, "103.00 110.00"))
+  picture = drawing(budget, first, 600)
+  expect attributes(picture, "brink", "points").map(ends => ends.cut(',').0).join(" ") == expected
+  expect bands(picture).size == 5 and attributes(picture, "best", "points").size == 5
+}
