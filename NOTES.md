@@ -49,6 +49,8 @@
 - A second cliff that comes before the best is regained belongs to the same range.
 - Each warning is a line of its own, directly under the loss ranges or "No raise on this chart loses
   money." In the SVG it's at least as easy to see as that sentence, even with the largest amounts.
+- The 4 pixels between dark edges go by their places as drawn, to a hundredth of a pixel. A range
+  that starts off the chart has no edge, so it doesn't crowd out the next.
 - A threshold whose two sides leave the same amount has no dots.
 - A household's two plots share one scale. Different households may not. The plot of the change has
   its own, which includes $0, and it's drawn even if nothing changes.

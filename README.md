@@ -13,6 +13,11 @@ of earnings where earning less would leave more, and lists the ranges and jumps 
 
 It exits with 1 for a mistake in the rules, and with 2 for a bad option or a file that it can't use.
 
+## Many small steps
+A range's band starts with a dark edge. The edge is left out where it would be less than 4 pixels
+after the last one drawn on that plot, so that small steps don't merge into a dark block. Every
+range keeps its band, its earlier best and its row in the table.
+
 ## A loss that's off the chart
 Only losses on the chart are shaded. If a one-cent raise to earnings past its end would lose money,
 the report and the SVG both warn of it, under that household's loss ranges for that schedule:

@@ -117,8 +117,22 @@ fn Plot.shading(self, traced: Line) -> Html {
   feet = [@spot(@across.high, @up.low), @spot(@across.low, @up.low)]
   cover = svg.polygon("paper", traced.runs.flat_map(run => @spots(run)) + feet)
 
-  ranges = List.filled_by(traced.losses.size, index => @range(index + 1, traced.losses[index]))
-  "{shortfalls}{cover}{ranges}"
+  "{shortfalls}{cover}{@ranges(traced.losses)}"
+}
+
+// Edges that were any closer would merge into a block, and look worse than a real cliff.
+const least_edge_gap = 4_00  // in hundredths of a pixel
+
+fn Plot.ranges(self, ranges: [Loss]) -> List<Html> {
+  var drawn = List<Html>(), free_from = Int.min_value()
+  for index, loss in ranges {
+    left = svg.hundredths(@band(loss).left)
+    has_edge = loss.first >= @across.low and left >= free_from
+    if has_edge { free_from = left + least_edge_gap }
+    drawn.push(@range(index + 1, loss, has_edge))
+  }
+
+  drawn
 }
 
 fn Plot.band(self, loss: Loss) -> Frame {
@@ -127,7 +141,7 @@ fn Plot.band(self, loss: Loss) -> Frame {
   Frame { ..@frame, left, width: right - left }
 }
 
-fn Plot.range(self, number: Int, loss: Loss) -> Html {
+fn Plot.range(self, number: Int, loss: Loss, has_edge: Bool) -> Html {
   band = @band(loss)
   left = Spot { x: band.left, y: @up.place(loss.best) }
   right = Spot { ..left, x: band.right() }
@@ -137,7 +151,9 @@ fn Plot.range(self, number: Int, loss: Loss) -> Html {
     parts.push(svg.arrowhead("runs-on", Spot { x: left.x + 9.0, y: band.top + 12.0 }, -9.0))
     words = "range {number} starts off the chart"
     parts.push(svg.text("warning bold", left.x + 14.0, band.top + 16.0, words))
-  } else {
+  }
+
+  if has_edge {
     // This edge keeps a range visible even if it's only a few cents wide.
     parts.push(
       svg.segment("brink", Spot { ..left, y: band.top }, Spot { ..left, y: band.bottom() })

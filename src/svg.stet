@@ -12,6 +12,11 @@ pub fn Frame.bottom(self) -> F64 { @top + @height }
 
 pub fn number(value: F64) -> Text { value.to_fixed(2) }
 
+// A coordinate just as it's written, in hundredths of a pixel, so that distances compare exactly.
+pub fn hundredths(value: F64) -> Int {
+  number(value).replace(".", "").to_int() else panic("a coordinate is finite")
+}
+
 // A generous guess, since the viewer chooses the font.
 pub fn text_width(words: Str, size: F64) -> F64 {
   size * words.char_list().sum(c => letter_width(c))

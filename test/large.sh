@@ -27,6 +27,7 @@ expect_count report '^ *501  *\$999,999,999.99  *off the chart ' 1
 
 "$PROGRAM" rules -o chart.svg
 expect_count chart.svg '<g><title>Up to .* worse off' 20501
+expect_count chart.svg "class='brink'" 148  # 91 in 362 pixels, 56 in 226, and the cutoff's
 expect_count chart.svg '>range 501 runs off the chart<' 1
 "$PROGRAM" rules | cmp - chart.svg
 
