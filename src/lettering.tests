@@ -202,12 +202,21 @@ fn marks(picture: Picture) -> List<Extent> {
   found
 }
 
-// The marks that a line of amounts or a dot is drawn through.
+// The marks that a line of amounts, a range's edge or a dot is drawn through.
 fn struck_out(picture: Picture) -> List<Text> {
   classes = ["run", "former", "best", "open", "closed"]
   drawn = picture.shapes.filter(shape => shape.is_plotted and classes.any(class => shape.is(class)))
   ink = Canvas(drawn, picture.style)
-  marks(picture).filter(mark => mark.has_ink(ink)).map(mark => mark.words)
+
+  // An edge is thinner than a pixel, so looking for its ink could miss it.
+  edges = picture.shapes.filter(shape => shape.is("brink")).map(edge => {
+    [top, foot] = edge.places() else panic("an edge has two ends")
+    Extent { words: "an edge", left: top.x, right: top.x, top: top.y, bottom: foot.y }
+  })
+
+  marks(picture)
+    .filter(mark => mark.has_ink(ink) or edges.any(edge => mark.touches(edge)))
+    .map(mark => mark.words)
 }
 
 // Looks at about every pixel.
@@ -230,6 +239,16 @@ test "a close look at a cliff doesn't strike out the marks at the chart's edges"
   picture = picture_of(rules.replace("$0 to $6,000", each("$2,999 to $3,001", "$3,001 to $3,002")))
   expect not marks(picture).is_empty()
   expect struck_out(picture) == []
+}
+
+test "another range's edge doesn't strike out a mark" {
+  text = rules
+    .replace("$0 to $6,000", each("$0 to $4,000", "$3,949 to $4,400"))
+    .replace("cutoff over $3,000", "bracket over $2,950 copay $1,100\ncutoff from $4,000")
+    .replace("$900", "$2,000")
+  picture = picture_of(text)
+  expect not marks(picture).is_empty()
+  expect struck_out(picture) == [] and crowded(picture) == []
 }
 
 test "no line or dot is drawn through a mark on any chart" (seed: Int, scale: Scale) {
