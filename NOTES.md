@@ -51,6 +51,8 @@
   money." In the SVG it's at least as easy to see as that sentence, even with the largest amounts.
 - The 4 pixels between dark edges go by their places as drawn, to a hundredth of a pixel. A range
   that starts off the chart has no edge, so it doesn't crowd out the next.
+- The "off the chart" marks stay clear of lines, dots and other words, so a dark edge stops short of
+  a corner that has one. Only the grid, with its line at $0, may cross them.
 - A threshold whose two sides leave the same amount has no dots.
 - A household's two plots share one scale. Different households may not. The plot of the change has
   its own, which includes $0, and it's drawn even if nothing changes.

@@ -194,8 +194,10 @@ several times as long.
 - **The picture.** On generated files and the example, each line, dot, band and arrow has to be where
   the SVG's own axis labels say. A small painter in the tests applies its style sheet, to check that
   open dots are hollow, closed dots are solid, and each shade covers what it should. Going by
-  Arial's widths for ASCII, words have to be on the page and apart, and no line or dot may cross an
-  "off the chart" mark. No test uses a real browser, another font or other letters.
+  Arial's widths for ASCII, words have to be on the page and apart, and no dot or line but the
+  grid's may cross an "off the chart" mark. Each mark has to give its range's number from the table,
+  and dark edges have to keep their 4 pixels apart, with no others left out. No test uses a real
+  browser, another font or other letters.
 - **The changes.** On generated files, the report and the SVG have to list the ranges that were
   found. On charts a few dollars wide, the line and its dots are compared with a model that tries
   every cent: the line stays within a cent of the change before rounding, and never slopes across a

@@ -161,10 +161,18 @@ fn Panel.check_edges(self, traced: Line, span: line.Span) {
   expect every i in 1..edges.size { edges[i] - edges[i - 1] >= 400.0 }
   expect starts.all(start => edges.any(edge => edge <= start < edge + 400.0))
 
+  // An edge is as tall as the plot, but for a corner that has a mark.
   for edge in @all("brink") {
     [top, foot] = edge.places() else panic("an edge has two ends")
-    expect top.x == foot.x and is_near(top.y, @top_left.y) and is_near(foot.y, @bottom_right.y)
+    expect top.x == foot.x
+    expect is_near(top.y, @top_left.y) or @is_by_mark("runs-on", top)
+    expect is_near(foot.y, @bottom_right.y) or @is_by_mark("runs-off", foot)
   }
+}
+
+fn Panel.is_by_mark(self, class: Str, at: Place) -> Bool {
+  tips = @all(class).map(arrow => arrow.places()[1])
+  tips.any(tip => (tip.x - at.x).abs() < 260.0 and (tip.y - at.y).abs() < 12.0)
 }
 
 // Each end of a range that's off the chart has a mark, with the number of that range's row in the

@@ -126,14 +126,41 @@ const least_edge_gap = 4_00  // in hundredths of a pixel
 fn Plot.ranges(self, ranges: [Loss]) -> List<Html> {
   var drawn = List<Html>(), free_from = Int.min_value()
   for index, loss in ranges {
-    left = svg.hundredths(@band(loss).left)
-    has_edge = loss.first >= @across.low and left >= free_from
-    if has_edge { free_from = left + least_edge_gap }
-    drawn.push(@range(index + 1, loss, has_edge))
+    left = @band(loss).left
+    var edge: Html? = none
+    if loss.first >= @across.low and svg.hundredths(left) >= free_from {
+      edge = @edge(left, ranges)
+      free_from = svg.hundredths(left) + least_edge_gap
+    }
+
+    drawn.push(@range(index + 1, loss, edge))
   }
 
   drawn
 }
+
+// An edge keeps a range visible even if it's only a few cents wide. It stops short of a mark.
+fn Plot.edge(self, x: F64, ranges: [Loss]) -> Html {
+  var top = @frame.top, bottom = @frame.bottom()
+  if ranges[0].first < @across.low and x < @frame.left + mark_width(start_mark(1)) {
+    top += mark_height
+  }
+
+  if ranges[ranges.size - 1].runs_off and x > @frame.right() - mark_width(end_mark(ranges.size)) {
+    bottom -= mark_height
+  }
+
+  svg.segment("brink", Spot { x, y: top }, Spot { x, y: bottom })
+}
+
+fn start_mark(number: Int) -> Text { "range {number} starts off the chart" }
+
+fn end_mark(number: Int) -> Text { "range {number} runs off the chart" }
+
+// A mark takes this much of the plot's corner, with its arrow.
+const mark_height = 23.0
+
+fn mark_width(words: Str) -> F64 { 14.0 + svg.text_width(words, 12.0) }
 
 fn Plot.band(self, loss: Loss) -> Frame {
   left = @across.place(max(loss.first, @across.low))
@@ -141,7 +168,7 @@ fn Plot.band(self, loss: Loss) -> Frame {
   Frame { ..@frame, left, width: right - left }
 }
 
-fn Plot.range(self, number: Int, loss: Loss, has_edge: Bool) -> Html {
+fn Plot.range(self, number: Int, loss: Loss, edge: Html?) -> Html {
   band = @band(loss)
   left = Spot { x: band.left, y: @up.place(loss.best) }
   right = Spot { ..left, x: band.right() }
@@ -149,21 +176,14 @@ fn Plot.range(self, number: Int, loss: Loss, has_edge: Bool) -> Html {
 
   if loss.first < @across.low {
     parts.push(svg.arrowhead("runs-on", Spot { x: left.x + 9.0, y: band.top + 12.0 }, -9.0))
-    words = "range {number} starts off the chart"
-    parts.push(svg.text("warning bold", left.x + 14.0, band.top + 16.0, words))
+    parts.push(svg.text("warning bold", left.x + 14.0, band.top + 16.0, start_mark(number)))
   }
 
-  if has_edge {
-    // This edge keeps a range visible even if it's only a few cents wide.
-    parts.push(
-      svg.segment("brink", Spot { ..left, y: band.top }, Spot { ..left, y: band.bottom() })
-    )
-  }
+  if edge is some(brink) { parts.push(brink) }
 
   if loss.runs_off {
     parts.push(svg.arrowhead("runs-off", Spot { x: right.x, y: band.bottom() - 14.0 }, 9.0))
-    words = "range {number} runs off the chart"
-    parts.push(svg.text("warning bold end", right.x - 5.0, band.bottom() - 10.0, words))
+    parts.push(svg.text("warning bold end", right.x - 5.0, band.bottom() - 10.0, end_mark(number)))
   }
 
   svg.hinted(wording.describe(loss), Html.join(parts))
