@@ -1,10 +1,5 @@
 # Notes
 
-## Open question
-- Should a family pay a minimum fee that's more than its care costs? The ticket brings every lower
-  fee up to the minimum, and doesn't mention the price. Rule 2 below says that a family never pays
-  more than the price. That rule is kept, so such a family pays the price, and the file is accepted.
-
 ## Rules that must always hold
 1. A bracket or a cutoff takes effect at its exact cent, on the side that its rule gives.
 2. A family never pays more than its care costs, and never less than nothing.
@@ -38,7 +33,8 @@
   is then rounded once, to the nearest cent, with half a cent going up.
 - Only childcare counts against earnings, and the rules test those same earnings. Taxes, other
   benefits and other income are left out.
-- A copayment or a minimum fee that comes to more than the price of care is charged as the price.
+- A copayment or a minimum fee that comes to more than the price of care is charged as the price. So
+  a family whose care costs less than the minimum pays only the price.
 - Matching the earlier best ends a range. A raise that leaves exactly as much isn't a loss.
 - Earnings are whole cents. Below a `from` threshold, the earlier best is what's kept one cent under
   it, and not the open dot.
@@ -49,6 +45,7 @@
 - A second cliff that comes before the best is regained belongs to the same range.
 - Each warning is a line of its own, directly under the loss ranges or "No raise on this chart loses
   money." In the SVG it's at least as easy to see as that sentence, even with the largest amounts.
+- Each warning names one raise, even if a larger loss follows.
 - The 4 pixels between dark edges go by their places as drawn, to a hundredth of a pixel. A range
   that starts off the chart has no edge, so it doesn't crowd out the next.
 - The "off the chart" marks stay clear of lines, dots and other words, so a dark edge stops short of
@@ -65,6 +62,7 @@
   be too thin to see is widened.
 - A schedule that has `for` lines must have all its rules under them, with no size covered twice,
   and must cover every sample household. So a minimum fee above its first `for` line is refused.
+- Sizes with no sample household aren't examined.
 - Any kind of space counts as one character of indent, even a no-break space.
 - A second minimum fee for the same rules is refused even if the two are equal, or one is $0.
 - A schedule with no subsidy is written `cutoff from $0`.
@@ -74,4 +72,5 @@
 - Lines end with LF or CR LF. A comment that goes on past any other kind of line break is refused.
 - Only the first mistake that's found is reported, and nothing is saved. Each line is read by itself
   first, so one that can't be read may be reported ahead of earlier lines that don't fit together.
-- The output is refused if it would overwrite the rules file.
+- The output is refused if it would overwrite the rules file. That guard compares only the two files
+  named on the command line.
