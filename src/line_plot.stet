@@ -18,13 +18,15 @@ fn Plot.spots(self, run: Run) -> List<Spot> {
 
 // The `former` runs go faintly behind the line, for comparison.
 pub fn Plot.draw(self, traced: Line, former: [Run]) -> Html {
+  bands = @bands(traced.losses)
+  shading = @shading(bands, traced.runs)
   behind = former.map(run => svg.polyline("former", @spots(run)))
   runs = traced.runs.map(run => svg.polyline("run", @spots(run)))
 
   // A closed dot is smaller and goes on top, so that both show even at a tiny jump.
   open = traced.jumps.map(jump => @open_dot(jump))
   closed = traced.jumps.map(jump => @closed_dot(jump))
-  "<g class='plot'>\n{@shading(traced)}{@grid()}{behind}{runs}{open}{closed}{@numbers(traced.losses)}</g>\n"
+  "<g class='plot'>\n{shading}{@grid()}{behind}{runs}{open}{closed}{band_numbers(bands)}</g>\n"
 }
 
 fn Plot.open_dot(self, jump: Jump) -> Html {

@@ -9,7 +9,7 @@ import ./money { exact }
 import ./svg { Frame, Spot }
 import ./wording
 
-part line_plot, loss_bands, change_plot
+part line_plot, loss_bands, marks, change_plot
 
 // The amounts that the upright axis covers.
 pub data Heights { low: Int, high: Int } where low < high
