@@ -9,7 +9,12 @@
 //     --- cliffs rules.txt --report
 //     What a family keeps after childcare
 //     …
-import server/scenarios { CommandResult, run_command }
+//
+// A refusal has its exit code and its message after the command:
+//
+//     --- exit 1
+//     cliffs: rules.txt, line 9: …
+import server/scenarios { CommandResult, read_file, run_command }
 import ./main
 
 const case_files: [(Str, Str)] = embed "cases/"
@@ -20,13 +25,22 @@ fn case_named(name: Str) -> Case {
   (_, text) = case_files.first_where(((path, _)) => path == name) else panic("it's a case's name")
   (_, some(body)) = text.cut_text("\n--- rules.txt\n") else panic("a case has rules")
   (rules, some(run)) = body.cut_text("--- cliffs ") else panic("a case has a command")
-  (arguments, some(stdout)) = run.cut('\n') else panic("a command ends its line")
-  Case { rules, arguments, outcome: CommandResult { stdout } }
+  (arguments, some(printed)) = run.cut('\n') else panic("a command ends its line")
+  Case { rules, arguments, outcome: outcome_of(printed) }
 }
 
-test "each case prints just what its file says" with scenarios {
+fn outcome_of(printed: Str) -> CommandResult {
+  refusal = printed.strip_prefix("--- exit ") else return CommandResult { stdout: printed }
+  (code, some(stderr)) = refusal.cut('\n') else panic("a refusal has a message")
+  CommandResult { exit_code: code.to_int() else panic("an exit code is a number"), stderr }
+}
+
+fn file_names() -> List<Text> { scenarios.main_host().edit_disk(disk => disk.files.keys()) }
+
+test "each case prints just what its file says, and saves nothing" with scenarios {
   case = case_named(each(case_files.map(((name, _)) => name)))
   scenarios.run(main.main, autostart: false, files: [("rules.txt", case.rules.bytes)], () => {
     expect run_command(case.arguments) == case.outcome
+    expect file_names() == ["rules.txt"] and read_file("rules.txt") == case.rules
   })
 }

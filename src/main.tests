@@ -1,4 +1,5 @@
-// These tests run the real main on a simulated machine.
+// These tests run the real main on a simulated machine, for its options and on generated files. A
+// rules file with its whole report, or its refusal, goes under cases/ (see cases.tests).
 import server/scenarios { CommandResult, read_file, run_command }
 import ./changes
 import ./comparisons { change_rows }
@@ -43,16 +44,7 @@ const expected_report = """
   """
 
 fn with_tool(scene: fn()) {
-  files: List<(Str, [u8])> = [
-    ("fees", rules.bytes),
-    ("typo", "\ncutoff at $5".bytes),
-    ("empty", "".bytes),
-  ]
-  scenarios.run(main, autostart: false, files: files, scene)
-}
-
-fn refused(exit_code: u8, message: Str) -> CommandResult {
-  CommandResult { exit_code, stderr: "cliffs: {message}\n" }
+  scenarios.run(main, autostart: false, files: [("fees", rules.bytes)], scene)
 }
 
 test "the report is printed or saved" with scenarios {
@@ -95,88 +87,11 @@ test "--changes adds a third part to the chart" with scenarios {
   })
 }
 
-test "a mistake is reported with its line, and nothing is saved" with scenarios {
+// The words of this refusal come from the cli library, so it isn't among the cases.
+test "a bad option exits with 2, and nothing is saved" with scenarios {
   with_tool(() => {
-    expect run_command("typo -o saved")
-      == refused(1, `typo, line 2: expected "from" or "over", but found "at"`)
-    expect run_command("empty")
-      == refused(1, `empty: the file needs a line like "chart $0 to $6,000"`)
     expect run_command("fees --png -o saved").exit_code == 2
-    expect run_command("lost") == refused(2, `"lost": no such file or folder`)
     expect read_file("saved") is none
-  })
-}
-
-test "a mistake is refused with --changes too" with scenarios {
-  mistaken = """
-    title The same amounts on the other side
-    period month
-    chart $0.00 to $2,500.00
-    old schedule Now
-      bracket from $0.00 copay $0
-      bracket from $2,000.00 copay $100.00
-      cutoff over $3,000.00
-    new schedule Proposed
-      bracket from $0.00 copay $0
-      bracket over $2,000.00 copay $100.00
-      cutoff from $1,000.00
-    household Parent
-      people 2
-      children 1
-      price $1,200.00
-    """
-  with_tool(() => {
-    scenarios.write_file("rules.txt", mistaken)
-    outcome = run_command("rules.txt --changes")
-    expect (outcome.exit_code, outcome.stdout) == (1, "") and outcome.stderr.contains("line 11")
-  })
-}
-
-test "a second minimum, or one under a household, is refused at its line" with scenarios {
-  twice = """
-    title Two minimums
-    period month
-    chart $0.00 to $2,000.00
-    old schedule Now
-      bracket from $0.00 copay 7% of income
-    new schedule Proposed
-      bracket from $0.00 copay 7% of income
-      minimum fee $50.00
-      minimum fee $30
-    household Parent
-      people 2
-      children 1
-      price $1,200.00
-    """
-  misplaced = """
-    title A minimum under a household
-    period month
-    chart $0.00 to $2,000.00
-    old schedule Now
-      bracket from $0.00 copay 7% of income
-    new schedule Proposed
-      bracket from $0.00 copay 7% of income
-      minimum fee $50.00
-    household Parent
-      people 2
-      children 1
-      price $1,200.00
-      minimum fee $30
-    """
-  with_tool(() => {
-    scenarios.write_file("twice", twice)
-    scenarios.write_file("misplaced", misplaced)
-    expect run_command("twice --report")
-      == refused(1, "twice, line 9: the minimum fee was already given")
-    expect run_command("misplaced --report")
-      == refused(1, "misplaced, line 13: this line belongs under a schedule")
-  })
-}
-
-test "the rules are never overwritten" with scenarios {
-  with_tool(() => {
-    expect run_command("fees -o ./fees") == refused(2, "the output would overwrite the rules")
-    expect read_file("fees") == rules
   })
 }
 

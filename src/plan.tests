@@ -209,51 +209,6 @@ test "no two tables of a schedule can share a size" {
     }
 }
 
-const stepped_out =
-  `this rule isn't indented like those above it. Put it under each "for" line that it's meant for`
-
-test "a cutoff that's level with the \"for\" lines is refused" {
-  rules = """
-    chart $0 to $6,000
-    old schedule Now
-      bracket from $0 copay $0
-    new schedule Proposed
-      for 2 people
-        bracket from $0 copay $0
-      for 3 or more people
-        bracket from $0 copay $0
-      cutoff over $3,000
-    household Parent
-      people 2
-      children 1
-      price $1,200
-    """
-
-  expect read(rules) fails Mistake { line_number: 9, message: stepped_out }
-}
-
-test "a minimum that steps back out is refused, even after a comment and a blank line" {
-  rules = """
-    chart $0 to $6,000
-    old schedule Now
-      bracket from $0 copay $0
-    new schedule Proposed
-    \tfor 2 people
-    \t\tbracket from $0 copay $0
-
-    # For everyone
-    minimum fee $50
-    \tfor 3 or more people
-    \t\tbracket from $0 copay $0
-    household Parent
-      people 2
-      children 1
-      price $1,200
-    """
-
-  expect read(rules) fails Mistake { line_number: 9, message: stepped_out }
-}
-
 // Counting these by their bytes, or by how wide they look, would put them in other orders.
 const indents: List<Text> = ["", " ", "\t", "\u{3000}", "  ", "\u{a0}\t", "   ", " \t  "]
 
