@@ -1,6 +1,7 @@
 import ./comparisons { change_rows }
 import ./findings { Row, expected_rows, with_ties_settled }
-import ./offices { Scale, dollars, office, short_scales }
+import ./offices { Scale, dollars, office, short_office }
+import ./pictures { example, picture_of }
 import ./report
 import ./samples { Few }
 import ./viewer { Half, Panel, Place, is_near }
@@ -40,8 +41,6 @@ test "a name can't add markup" {
   expect picture.contains("A &amp; B &lt;b&gt;")
   expect not picture.contains("<script>")
 }
-
-const example: Str = embed "../examples/proposal.txt"
 
 test "the example has a cliff that runs off the chart, and a loss with no jump" {
   words = words_of(draw(plan.read(example)))
@@ -212,7 +211,7 @@ fn Panel.marker(self, class: Str, words: Str) -> Half? {
 
 // A Line's amounts are proved, so what's left to check is where they're drawn.
 fn check_picture(text: Str, meant: Plan) {
-  picture = viewer.read(draw(plan.read(text)))
+  picture = picture_of(text)
   expect picture.dividers().size == meant.samples.size
   for row, sample in meant.samples {
     (left, right) = (picture.panel(row, :left), picture.panel(row, :right))
@@ -255,8 +254,8 @@ test "ranges are drawn where the labels say, however close they are" (gaps: List
 }
 
 test "the words around each plot match a walk over every cent" (seed: Int) {
-  written = office(seed, short_scales[seed.floor_mod(short_scales.size)])
-  picture = viewer.read(draw(plan.read(written.text())))
+  written = short_office(seed)
+  picture = picture_of(written.text())
   period = written.plan.period.name
   captions: List<Row> = [["Money left after childcare, per {period}"], ["Earnings per {period}"]]
   for row, sample in written.plan.samples {
@@ -343,7 +342,7 @@ fn Panel.check_change_bands(self, ranges: [changes.Change], span: line.Span) {
 
 // The amounts are checked where they're worked out, so this checks where they're drawn.
 fn check_changes(text: Str, meant: Plan) {
-  picture = viewer.read(draw(plan.read(text), with_changes: true))
+  picture = picture_of(text, with_changes: true)
   period = meant.period.name
   captions: List<Row> = [
     [

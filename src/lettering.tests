@@ -1,9 +1,8 @@
 // Whether the picture's words can be read, in the font that its style sheet asks for.
-import ./chart
 import ./fees { Side }
 import ./offices { Scale, dollars, office }
 import ./painter { Canvas, fill_of, white }
-import ./plan
+import ./pictures { picture_of }
 import ./samples { Earnings }
 import ./viewer { Half, Picture, Place, Shape }
 
@@ -50,8 +49,6 @@ fn Extent.touches(self, other: Extent) -> Bool {
     and @top < other.bottom
     and other.top < @bottom
 }
-
-fn picture_of(text: Str) -> Picture { viewer.read(chart.draw(plan.read(text))) }
 
 // The words that run off the page, or into other words.
 fn crowded(picture: Picture) -> List<Text> {
@@ -109,17 +106,13 @@ test "the labels stay apart at any size of amount, however narrow the chart" {
   expect crowded(picture_of(rules.replace("$0 to $6,000", span).replace("$900", "$0"))) == []
 }
 
-fn changes_picture_of(text: Str) -> Picture {
-  viewer.read(chart.draw(plan.read(text), with_changes: true))
-}
-
 test "any chart's words are on the page, and apart, with its changes" (seed: Int, scale: Scale) {
-  expect crowded(changes_picture_of(office(seed, scale).text())) == []
+  expect crowded(picture_of(office(seed, scale).text(), with_changes: true)) == []
 }
 
 test "the largest changes stay on the page and apart, however narrow the chart" {
   first = each(0, 999_999_999_98, 999_999_999_91, 999_999_997_99, 999_000_000_00)
-  picture = changes_picture_of("""
+  text = """
     chart {dollars(first)} to $999,999,999.99
     old schedule Current
       bracket from $0 copay $0
@@ -132,8 +125,8 @@ test "the largest changes stay on the page and apart, however narrow the chart" 
       people 2
       children 1
       price $999,999,999.99
-    """)
-  expect crowded(picture) == []
+    """
+  expect crowded(picture_of(text, with_changes: true)) == []
 }
 
 test "the warning is as large and bold as the all-clear, and in its column, at any amount" {

@@ -1,18 +1,13 @@
 // What a user sees in the finished picture: which dots are hollow, and what's shaded how darkly.
-import ./chart
 import ./comparisons { model_pays }
 import ./fees { Budget }
 import ./findings { shortfalls }
 import ./line { Span }
-import ./offices { Scale, office, short_scales }
+import ./offices { Scale, office, short_office }
 import ./painter { Canvas, Color, distance, fill_of, properties_of, white }
-import ./plan
+import ./pictures { example, picture_of }
 import ./samples { model_kept }
 import ./viewer { Half, Panel, Picture, Place, Shape }
-
-const example: Str = embed "../examples/proposal.txt"
-
-fn picture_of(text: Str) -> Picture { viewer.read(chart.draw(plan.read(text))) }
 
 // The shape that the legend has just before these words. It's drawn around the origin.
 fn Picture.symbol(self, meaning: Str) -> Shape {
@@ -132,7 +127,7 @@ fn check_shading(picture: Picture, panel: Panel, budget: Budget, span: Span) {
 }
 
 test "a loss is shaded, and more darkly between the line and the earlier best" (seed: Int) {
-  written = office(seed, short_scales[seed.floor_mod(short_scales.size)])
+  written = short_office(seed)
   picture = picture_of(written.text())
   sample = written.plan.samples[0]
   check_shading(picture, picture.panel(0, :left), sample.under_old, written.plan.span)
@@ -165,10 +160,6 @@ test "600 small steps don't look darker than a real cliff" {
   expect seen.sum(color => color.lightness()) / 1000.0 > cliff.lightness()
 }
 
-fn changes_picture_of(text: Str) -> Picture {
-  viewer.read(chart.draw(plan.read(text), with_changes: true))
-}
-
 // The colors of a band's symbol in the legend, which is the band and then its tab.
 fn Picture.band_key(self, meaning: Str) -> (Color, Color) {
   at = @shapes.find_where(shape => shape.words == meaning) else panic("the legend has it")
@@ -186,7 +177,7 @@ fn contrast(a: Color, b: Color) -> F64 {
 }
 
 test "more and less look different from each other, the paper and the loss shading" {
-  picture = changes_picture_of(example)
+  picture = picture_of(example, with_changes: true)
   (more, more_tab) = picture.band_key(more_key)
   (less, less_tab) = picture.band_key(less_key)
   expect contrast(more, less) > 25.0 and contrast(more_tab, less_tab) > 80.0
@@ -198,7 +189,7 @@ test "more and less look different from each other, the paper and the loss shadi
 }
 
 test "the change's line and dots show as the legend has them, and so does the line at $0" {
-  picture = changes_picture_of(example)
+  picture = picture_of(example, with_changes: true)
   panel = picture.change_panel(0)
   canvas = Canvas(panel.shapes, picture.style)
   ink = picture.key("The change in payment")
@@ -215,7 +206,7 @@ test "the change's line and dots show as the legend has them, and so does the li
 }
 
 test "a range of one cent shows, even beside another or at the chart's edge" {
-  picture = changes_picture_of("""
+  text = """
     chart {each("$0 to $999,999,999.99", "$0 to $2,000.01", "$2,000 to $6,000")}
     old schedule Now
       bracket from $0 copay $50
@@ -228,8 +219,9 @@ test "a range of one cent shows, even beside another or at the chart's edge" {
       people 2
       children 1
       price $900
-    """)
+    """
 
+  picture = picture_of(text, with_changes: true)
   panel = picture.change_panel(0)
   canvas = Canvas(panel.shapes, picture.style)
   (top, bottom) = (panel.top_left.y, panel.bottom_right.y)
@@ -240,8 +232,8 @@ test "a range of one cent shows, even beside another or at the chart's edge" {
 }
 
 test "each cent is shaded as the legend says for more or less, or else not at all" (seed: Int) {
-  written = office(seed, short_scales[seed.floor_mod(short_scales.size)])
-  picture = changes_picture_of(written.text())
+  written = short_office(seed)
+  picture = picture_of(written.text(), with_changes: true)
   panel = picture.change_panel(0)
   canvas = Canvas(panel.shapes, picture.style)
   (more, more_tab) = picture.band_key(more_key)

@@ -4,7 +4,7 @@ import server/scenarios { CommandResult, read_file, run_command }
 import ./changes
 import ./comparisons { change_rows }
 import ./findings { Row, expected_rows, with_ties_settled }
-import ./offices { dollars, office, short_scales }
+import ./offices { dollars, office, short_office, short_scales }
 
 const rules = """
   title Fees for 2027
@@ -142,7 +142,7 @@ test "the report on a generated file matches a walk over every cent" (seed: Int)
 
 test "with --changes, each household's ranges follow its new schedule" (seed: Int) with scenarios {
   with_tool(() => {
-    written = office(seed, short_scales[seed.floor_mod(short_scales.size)])
+    written = short_office(seed)
     scenarios.write_file("office", written.text())
     printed = rows_of(run_command("office --report --changes").stdout)
     expect printed == with_ties_settled(report_for(written.plan, with_changes: true), printed)

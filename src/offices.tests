@@ -41,6 +41,11 @@ pub fn office(seed: Int, scale: Scale) -> Office {
   writer.office()
 }
 
+// For a test that's too slow to try every short scale with each seed. The seed chooses one.
+pub fn short_office(seed: Int) -> Office {
+  office(seed, short_scales[seed.floor_mod(short_scales.size)])
+}
+
 fn Writer.office(edit self) -> Office {
   first = @scale.base + if @rng.chance(0.3) { 0 } else { @step(2) }
   span = Span { first, last: first + 1 + @step(1) }
