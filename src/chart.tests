@@ -19,15 +19,8 @@ const rules = """
     price $250
   """
 
-// The picture's words, in order, with a bar between the pieces.
-fn words_of(picture: Str) -> Text {
-  picture.split_text("</text>")
-    .filter_map(piece => piece.cut_last('>').1.map(words => Text(words)))
-    .join("|")
-}
-
 test "each schedule's exact amounts are under its own plot" {
-  (old_side, some(new_side)) = words_of(draw(plan.read(rules))).cut_text("New: Proposed") else {
+  (old_side, some(new_side)) = picture_of(rules).words().cut_text("New: Proposed") else {
     panic("the new schedule is named")
   }
 
@@ -43,7 +36,7 @@ test "a name can't add markup" {
 }
 
 test "the example has a cliff that runs off the chart, and a loss with no jump" {
-  words = words_of(draw(plan.read(example)))
+  words = picture_of(example).words()
   expect words.contains("|3|$5,200.00|off the chart|$4,699.99|at least $1,799.99|$5,200.00|")
   expect words.contains("|2|$4,600.02|$5,618.86|$4,038.00|$222.00|$5,200.00|")
 }
@@ -63,10 +56,10 @@ const thin_last_range = """
   """
 
 test "a mark names its own range, even where it lies in another's band" {
-  expect words_of(draw(plan.read(thin_last_range))).contains("|range 2 runs off the chart|")
+  expect picture_of(thin_last_range).words().contains("|range 2 runs off the chart|")
 
   thin_first_range = thin_last_range.replace("$0 to $4,000", "$3,949 to $7,000")
-  expect words_of(draw(plan.read(thin_first_range))).contains("|range 1 starts off the chart|")
+  expect picture_of(thin_first_range).words().contains("|range 1 starts off the chart|")
 }
 
 // Whether the plot has just these shapes of this class, each with just these corners.

@@ -1,42 +1,36 @@
 import ./fees { Budget, Side }
 import ./samples { Drawn, Earnings, budget_of, cutoff, flat, model_kept }
+import ./viewer { Picture }
 
 // Draws at one unit to the cent, so that a shape's coordinates are its amounts.
-fn drawing(budget: Budget, first: Int, last: Int) -> Text {
+fn drawing(budget: Budget, first: Int, last: Int) -> Picture {
   plot = Plot {
     frame: Frame { left: F64(first), top: -1000.0, width: F64(last - first), height: 2000.0 },
     across: Axis { low: first, high: last, start: F64(first), end: F64(last) },
     up: Axis { low: -1000, high: 1000, start: -1000.0, end: 1000.0 },
   }
 
-  plot.draw(Line(budget, Span { first, last }), []).xml()
+  viewer.read(plot.draw(Line(budget, Span { first, last }), []).xml())
 }
 
-// One attribute of each shape that has this class.
-fn attributes(picture: Str, class: Str, name: Str) -> List<Text> {
-  shapes = picture.split_text("class='{class}'").list()
-  shapes[1..].map(shape => {
-    value = shape.cut_text(" {name}='").1 else panic("the shape has that attribute")
-    Text(value.cut('\'').0)
-  })
+// The corners of each line that has this class, as they're written.
+fn points(picture: Picture, class: Str) -> List<Text> {
+  picture.all(class).map(shape => shape.get("points"))
 }
 
 fn cents(coordinate: Str) -> Int {
   coordinate.trim_suffix(".00").to_int() else panic("it's at a whole cent")
 }
 
-fn centers(picture: Str, class: Str) -> List<(Int, Int)> {
-  heights = attributes(picture, class, "cy")
-  var found = List<(Int, Int)>()
-  for index, x in attributes(picture, class, "cx") { found.push((cents(x), cents(heights[index]))) }
-  found
+fn centers(picture: Picture, class: Str) -> List<(Int, Int)> {
+  picture.all(class).map(dot => (cents(dot.get("cx")), cents(dot.get("cy"))))
 }
 
 fn cliff(side: Side) -> Budget { budget_of(90, [flat(:from, 0, 10), cutoff(side, 300)]) }
 
 test "a jump is a gap between two lines, with a dot on each" {
   over = drawing(cliff(:over), 0, 600)
-  expect attributes(over, "run", "points")
+  expect points(over, "run")
     == ["0.00,-10.00 300.00,290.00", "300.00,210.00 301.00,211.00 600.00,510.00"]
   expect (centers(over, "closed"), centers(over, "open")) == ([(300, 290)], [(300, 210)])
 
@@ -48,8 +42,8 @@ test "closed dots are at what's kept, and no line crosses a threshold" (drawn: D
   budget = drawn.budget()
   picture = drawing(budget, 0, 300)
   for (earnings, kept) in centers(picture, "closed") { expect kept == model_kept(budget, earnings) }
-  for points in attributes(picture, "run", "points") {
-    across = points.split(' ').map(point => cents(point.cut(',').0))
+  for corners in points(picture, "run") {
+    across = corners.split(' ').map(point => cents(point.cut(',').0))
     expect across.is_sorted()
     expect not budget.rules.tiers.any(
       tier => across[0] < tier.start.amount < across[across.size - 1]
@@ -58,29 +52,26 @@ test "closed dots are at what's kept, and no line crosses a threshold" (drawn: D
 }
 
 // Where each band starts and ends.
-fn bands(picture: Str) -> List<(Int, Int)> {
-  widths = attributes(picture, "band", "width")
-  var found = List<(Int, Int)>()
-  for index, x in attributes(picture, "band", "x") {
-    found.push((cents(x), cents(x) + cents(widths[index])))
-  }
-
-  found
+fn bands(picture: Picture) -> List<(Int, Int)> {
+  picture.all("band").map(band => {
+    left = cents(band.get("x"))
+    (left, left + cents(band.get("width")))
+  })
 }
 
 test "a band ends where the best is regained, or is marked as running off" {
   ending = drawing(cliff(:over), 0, 380)
   expect bands(ending) == [(301, 380)]
-  expect attributes(ending, "best", "points") == ["301.00,290.00 380.00,290.00"]
-  expect not ending.contains("off the chart")
+  expect points(ending, "best") == ["301.00,290.00 380.00,290.00"]
+  expect not ending.words().contains("off the chart")
 
   running_off = drawing(cliff(:over), 0, 379)
   expect bands(running_off) == [(301, 379)]
-  expect running_off.contains("runs off the chart")
+  expect running_off.words().contains("runs off the chart")
 
   begun = drawing(cliff(:over), 350, 600)
   expect bands(begun) == [(350, 380)]
-  expect begun.contains("starts off the chart")
+  expect begun.words().contains("starts off the chart")
 }
 
 test "earnings are shaded just when earning less would leave more" (drawn: Drawn, first: Earnings) {
@@ -97,15 +88,14 @@ test "earnings are shaded just when earning less would leave more" (drawn: Drawn
     }
   }
 
-  expect picture.contains("runs off the chart") == (model_kept(budget, last) < best)
+  expect picture.words().contains("runs off the chart") == (model_kept(budget, last) < best)
 }
 
 test "bands are numbered, but for a number that has no room" {
   tiers = [flat(:from, 0, 0), flat(:over, 100, 2), flat(:over, 104, 4), flat(:over, 200, 6)]
   picture = drawing(budget_of(90, tiers), 0, 600)
   expect bands(picture) == [(101, 102), (105, 106), (201, 202)]
-  expect picture.contains(">1</text>") and picture.contains(">3</text>")
-  expect not picture.contains(">2</text>")
+  expect picture.all("warning").map(label => label.words) == ["1", "3"]
 }
 
 test "an edge is left out if it's less than 4 pixels after the last that was drawn" {
@@ -115,6 +105,6 @@ test "an edge is left out if it's less than 4 pixels after the last that was dra
   // A range that starts off the chart has no edge, so it doesn't crowd out the next.
   (first, expected) = each((0, "100.00 106.00 110.00"), (101, "103.00 110.00"))
   picture = drawing(budget, first, 600)
-  expect attributes(picture, "brink", "points").map(ends => ends.cut(',').0).join(" ") == expected
-  expect bands(picture).size == 5 and attributes(picture, "best", "points").size == 5
+  expect points(picture, "brink").map(ends => ends.cut(',').0).join(" ") == expected
+  expect bands(picture).size == 5 and points(picture, "best").size == 5
 }

@@ -71,7 +71,7 @@ fn attributes_of(source: Str) -> Map<Text, Text> {
   found
 }
 
-fn Shape.get(self, name: Str) -> Text { @attributes.get(name) else "" }
+pub fn Shape.get(self, name: Str) -> Text { @attributes.get(name) else "" }
 
 fn to_number(digits: Str) -> F64 { digits.to_float() else panic("it's a number") }
 
@@ -97,6 +97,13 @@ pub fn Shape.places(self) -> List<Place> {
 }
 
 pub fn Shape.place(self) -> Place { @places()[0] }
+
+// The picture's words, in order, with a bar between the pieces.
+pub fn Picture.words(self) -> Text {
+  @shapes.filter(shape => shape.tag == "text").map(shape => shape.words).join("|")
+}
+
+pub fn Picture.all(self, class: Str) -> List<Shape> { @shapes.filter(shape => shape.is(class)) }
 
 // Turns amounts into positions, going by an axis's first and last labels.
 pub data Ruler { marks: List<(Int, F64)> }
