@@ -1,5 +1,5 @@
-import ./comparisons { model_change, model_change_as, model_gap, most }
 import ./fees { Copay, Side, Tier }
+import ./models/comparisons { model_change, model_change_as, model_gap, model_jumps, most }
 import ./offices { office, short_scales }
 import ./samples { Drawn, Earnings, bracket, budget_of, cutoff, flat, percent, sample_of }
 
@@ -101,29 +101,6 @@ fn check_runs(sample: Sample, span: Span, traced: ChangeLine) {
   }
 
   expect reached == span.last
-}
-
-// Tries both sides of every cent on the chart.
-fn model_jumps(sample: Sample, span: Span) -> List<Dots> {
-  starts = (sample.under_old.rules.tiers + sample.under_new.rules.tiers).map(tier => tier.start)
-  var found = List<Dots>()
-  for amount in span.first..=span.last {
-    var sides = List<Int>()
-    if amount > 0 and starts.has(Threshold { side: :from, amount }) {
-      sides.push(model_change_as(sample, amount - 1, amount))
-    }
-
-    is_shown_next = amount < span.last and starts.has(Threshold { side: :from, amount: amount + 1 })
-    if starts.has(Threshold { side: :over, amount }) and not is_shown_next {
-      sides.push(model_change_as(sample, amount + 1, amount))
-    }
-
-    closed = model_change(sample, amount)
-    open = sides.filter(change => change != closed)
-    if not open.is_empty() { found.push(Dots { amount, closed, open }) }
-  }
-
-  found
 }
 
 fn check_line(sample: Sample, span: Span) {

@@ -1,5 +1,5 @@
-import ./comparisons { model_change, model_changes, model_gap, model_pays, most }
 import ./fees { Copay, Reduction }
+import ./models/comparisons { model_change, model_changes, model_gap, model_pays, most }
 import ./offices { Scale, office }
 import ./samples { Drawn, bracket, budget_of, cutoff, flat, percent, sample_of }
 

@@ -1,5 +1,5 @@
-import ./comparisons { change_rows }
-import ./findings { Row, expected_rows, with_ties_settled }
+import ./models/comparisons { change_rows }
+import ./models/findings { Row, expected_rows, with_ties_settled }
 import ./offices { Scale, dollars, office, short_office }
 import ./pictures { example, picture_of }
 import ./report

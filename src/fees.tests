@@ -1,4 +1,5 @@
-import ./samples { Drawn, bracket, budget_of, cutoff, flat, model_kept, percent }
+import ./models/payments { model_kept }
+import ./samples { Drawn, bracket, budget_of, cutoff, flat, percent }
 
 fn paid(budget: Budget, earnings: Cents) -> Int { earnings - budget.kept(earnings) }
 

@@ -1,8 +1,7 @@
 import ./fees { Copay, Reduction }
-import ./samples {
-  Drawn, Earnings, bracket, budget_of, cutoff, flat, model_drop_before, model_drop_past, model_kept,
-  percent,
-}
+import ./models/findings { model_drop_before, model_drop_past }
+import ./models/payments { model_kept }
+import ./samples { Drawn, Earnings, bracket, budget_of, cutoff, flat, percent }
 
 const chart = Span { first: 0, last: 6000_00 }
 

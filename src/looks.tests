@@ -1,12 +1,12 @@
 // What a user sees in the finished picture: which dots are hollow, and what's shaded how darkly.
-import ./comparisons { model_pays }
 import ./fees { Budget }
-import ./findings { shortfalls }
 import ./line { Span }
+import ./models/comparisons { model_pays }
+import ./models/findings { shortfalls }
+import ./models/payments { model_kept }
 import ./offices { Scale, office, short_office }
 import ./painter { Canvas, Color, distance, fill_of, properties_of, white }
 import ./pictures { example, picture_of }
-import ./samples { model_kept }
 import ./viewer { Half, Panel, Picture, Place, Shape }
 
 // The shape that the legend has just before these words. It's drawn around the origin.

@@ -1,5 +1,6 @@
 import ./fees { Copay, Reduction }
-import ./samples { Drawn, Earnings, bracket, budget_of, cutoff, flat, model_kept, percent }
+import ./models/payments { model_kept }
+import ./samples { Drawn, Earnings, bracket, budget_of, cutoff, flat, percent }
 
 // Each range's first cent, and where its best is regained.
 fn ranges(budget: Budget, limit: Cents) -> List<(Int, Int?)> {

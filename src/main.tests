@@ -2,8 +2,8 @@
 // rules file with its whole report, or its refusal, goes under cases/ (see cases.tests).
 import server/scenarios { CommandResult, read_file, run_command }
 import ./changes
-import ./comparisons { change_rows }
-import ./findings { Row, expected_rows, with_ties_settled }
+import ./models/comparisons { change_rows }
+import ./models/findings { Row, expected_rows, with_ties_settled }
 import ./offices { dollars, office, short_office, short_scales }
 
 const rules = """

@@ -1,5 +1,6 @@
 import ./fees { Budget, Side }
-import ./samples { Drawn, Earnings, budget_of, cutoff, flat, model_kept }
+import ./models/payments { model_kept }
+import ./samples { Drawn, Earnings, budget_of, cutoff, flat }
 import ./viewer { Picture }
 
 // Draws at one unit to the cent, so that a shape's coordinates are its amounts.

@@ -1,4 +1,4 @@
-// Budgets for the tests, and a slow model of what they leave a household.
+// Budgets for the tests, written by hand or generated. The slow models are under models/.
 import ./fees { Budget, Copay, Household, Reduction, Rules, Side, Threshold, Tier }
 import ./money { Cents, Rate }
 import ./plan { Sample }
@@ -86,69 +86,4 @@ pub fn Drawn.budget(self) -> Budget {
   })
 
   budget_of(@price, tiers, reductions, @minimum else 0)
-}
-
-// Follows the rules as a caseworker would, and calls none of the program's code. The charge is in
-// millionths of a cent, and may be more than the price.
-pub fn model_charge(budget: Budget, earnings: Int) -> Int {
-  price = budget.household.price
-  var millionths = 0
-  for tier in budget.rules.tiers {
-    amount = tier.start.amount
-    if earnings < amount or (earnings == amount and tier.start.side == :over) { continue }
-    :copay(copay) = tier.charge else return price * 1_000_000
-    millionths = (copay.flat + copay.per_child * budget.household.children) * 1_000_000
-    millionths += copay.of_income * earnings + copay.of_price * price
-  }
-
-  for reduction in budget.rules.reductions {
-    if earnings > reduction.start { millionths += reduction.rate * (earnings - reduction.start) }
-    if reduction.end is some(end) and earnings > end {
-      millionths -= reduction.rate * (earnings - end)
-    }
-  }
-
-  max(millionths, budget.rules.minimum * 1_000_000)
-}
-
-pub fn model_kept(budget: Budget, earnings: Int) -> Int {
-  price = budget.household.price
-  millionths = model_charge(budget, earnings)
-  cents = millionths / 1_000_000 + if millionths % 1_000_000 >= 500_000 { 1 } else { 0 }
-  if cents > price { earnings - price } else { earnings - cents }
-}
-
-// Where the lowest range begins, if it's regained at or below `start`, by trying every cent.
-pub fn model_drop_before(budget: Budget, start: Int) -> Int? {
-  // Below all the other rules only the first copay applies, and it loses nothing at 100% or less.
-  var calm = start
-  for tier in budget.rules.tiers[1..] { calm = min(calm, max(tier.start.amount - 1, 0)) }
-  for each in budget.rules.reductions { calm = min(calm, each.start) }
-  if budget.rules.tiers[0].charge is :copay(copay) and copay.of_income > 1_000_000 { calm = 0 }
-
-  var best = model_kept(budget, calm), begun: Int? = none
-  for earnings in calm..=start {
-    kept = model_kept(budget, earnings)
-    if kept >= best and begun is not none { return begun }
-    if kept < best and begun is none { begun = earnings }
-    best = max(best, kept)
-  }
-
-  none
-}
-
-// The lowest earnings above `end` that leave less than one cent lower does, by trying every cent.
-pub fn model_drop_past(budget: Budget, end: Int) -> Int? {
-  // Past the last earnings in the rules, the copay and the reductions grow at one rate. A rate of
-  // 100% or less loses nothing, and a higher one adds a cent or more each time. Once they reach the
-  // price, the payment stops there, whatever the minimum is.
-  var settled = end
-  for tier in budget.rules.tiers { settled = max(settled, tier.start.amount) }
-  for each in budget.rules.reductions { settled = max(settled, each.end else each.start) }
-
-  for earnings in end + 1..=min(settled + budget.household.price + 2, 999_999_999_99) {
-    if model_kept(budget, earnings) < model_kept(budget, earnings - 1) { return earnings }
-  }
-
-  none
 }

@@ -1,6 +1,7 @@
 import ./line { Line }
+import ./models/payments { model_kept }
 import ./offices { dollars }
-import ./samples { Drawn, Earnings, budget_of, cutoff, flat, model_kept }
+import ./samples { Drawn, Earnings, budget_of, cutoff, flat }
 
 test "a range that runs off the chart doesn't pass for milder than it is" {
   // The cutoff is just past the chart, and takes this range's worst loss to $799.99.

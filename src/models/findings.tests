@@ -1,8 +1,9 @@
-// The tables that should be printed for a household, worked out by trying every cent.
-import ./fees { Budget, Charge, Rules, Threshold, Tier }
-import ./line { Span }
-import ./offices { dollars }
-import ./samples { model_drop_before, model_drop_past, model_kept }
+// A slow model of a household's loss ranges, jumps and warnings, and of the rows that should be
+// printed for them. It tries every cent, and calls none of the program's code.
+import ../fees { Budget }
+import ../line { Span }
+import ../offices { dollars }
+import ./payments { model_kept, model_kept_under }
 
 pub type Row = List<Text>
 
@@ -22,6 +23,41 @@ pub fn shortfalls(budget: Budget, span: Span) -> List<Shortfall> {
   }
 
   found
+}
+
+// Where the lowest range begins, if it's regained at or below `start`, by trying every cent.
+pub fn model_drop_before(budget: Budget, start: Int) -> Int? {
+  // Below all the other rules only the first copay applies, and it loses nothing at 100% or less.
+  var calm = start
+  for tier in budget.rules.tiers[1..] { calm = min(calm, max(tier.start.amount - 1, 0)) }
+  for each in budget.rules.reductions { calm = min(calm, each.start) }
+  if budget.rules.tiers[0].charge is :copay(copay) and copay.of_income > 1_000_000 { calm = 0 }
+
+  var best = model_kept(budget, calm), begun: Int? = none
+  for earnings in calm..=start {
+    kept = model_kept(budget, earnings)
+    if kept >= best and begun is not none { return begun }
+    if kept < best and begun is none { begun = earnings }
+    best = max(best, kept)
+  }
+
+  none
+}
+
+// The lowest earnings above `end` that leave less than one cent lower does, by trying every cent.
+pub fn model_drop_past(budget: Budget, end: Int) -> Int? {
+  // Past the last earnings in the rules, the copay and the reductions grow at one rate. A rate of
+  // 100% or less loses nothing, and a higher one adds a cent or more each time. Once they reach the
+  // price, the payment stops there, whatever the minimum is.
+  var settled = end
+  for tier in budget.rules.tiers { settled = max(settled, tier.start.amount) }
+  for each in budget.rules.reductions { settled = max(settled, each.end else each.start) }
+
+  for earnings in end + 1..=min(settled + budget.household.price + 2, 999_999_999_99) {
+    if model_kept(budget, earnings) < model_kept(budget, earnings - 1) { return earnings }
+  }
+
+  none
 }
 
 fn loss_rows(budget: Budget, span: Span) -> List<Row> {
@@ -50,19 +86,13 @@ fn loss_rows(budget: Budget, span: Span) -> List<Row> {
   rows
 }
 
-// What would be kept if this charge applied to all earnings.
-fn kept_under(budget: Budget, charge: Charge, earnings: Int) -> Int {
-  only = Tier { start: Threshold { side: :from, amount: 0 }, charge }
-  model_kept(Budget { ..budget, rules: Rules { ..budget.rules, tiers: [only] } }, earnings)
-}
-
 fn jump_rows(budget: Budget, span: Span) -> List<Row> {
   var rows = List<Row>()
   tiers = budget.rules.tiers
   for i in 1..tiers.size {
     at = tiers[i].start.amount
-    below = kept_under(budget, tiers[i - 1].charge, at)
-    above = kept_under(budget, tiers[i].charge, at)
+    below = model_kept_under(budget, tiers[i - 1].charge, at)
+    above = model_kept_under(budget, tiers[i].charge, at)
     if at < span.first or at > span.last or below == above { continue }
     kind = if tiers[i].charge == :cutoff { "Cutoff" } else { "Bracket" }
     side = if tiers[i].start.side == :over { "over" } else { "from" }

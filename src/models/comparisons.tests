@@ -1,9 +1,11 @@
 // A slow model of how a household's two payments compare. It calls none of the program's code.
-import ./changes { Change, Pays }
-import ./fees { Budget, Rules, Threshold, Tier }
-import ./offices { dollars }
-import ./plan { Sample }
-import ./samples { model_charge, model_kept }
+import ../change_line { Dots }
+import ../changes { Change, Pays }
+import ../fees { Budget, Charge, Threshold }
+import ../line { Span }
+import ../offices { dollars }
+import ../plan { Sample }
+import ./payments { model_charge, model_kept, model_kept_under }
 
 pub const most = 999_999_999_99
 
@@ -28,16 +30,39 @@ pub fn model_change(sample: Sample, earnings: Int) -> Int {
 
 // What the change would be at `earnings`, if the brackets that apply at `like` applied there.
 pub fn model_change_as(sample: Sample, like: Int, earnings: Int) -> Int {
-  model_kept(frozen_at(sample.under_old, like), earnings)
-    - model_kept(frozen_at(sample.under_new, like), earnings)
+  model_kept_under(sample.under_old, charge_at(sample.under_old, like), earnings)
+    - model_kept_under(sample.under_new, charge_at(sample.under_new, like), earnings)
 }
 
-fn frozen_at(budget: Budget, like: Int) -> Budget {
-  reached = budget.rules.tiers.last_where(
-    tier => tier.start.amount < like or tier.start == Threshold { side: :from, amount: like }
-  ) else panic("the first tier is from $0")
-  only = Tier { start: Threshold { side: :from, amount: 0 }, charge: reached.charge }
-  Budget { ..budget, rules: Rules { ..budget.rules, tiers: [only] } }
+fn charge_at(budget: Budget, earnings: Int) -> Charge {
+  reached = budget.rules.tiers.last_where(tier => {
+    tier.start.amount < earnings or tier.start == Threshold { side: :from, amount: earnings }
+  }) else panic("the first tier is from $0")
+
+  reached.charge
+}
+
+// The dots in the plot of the change, by trying both sides of every cent on the chart.
+pub fn model_jumps(sample: Sample, span: Span) -> List<Dots> {
+  starts = (sample.under_old.rules.tiers + sample.under_new.rules.tiers).map(tier => tier.start)
+  var found = List<Dots>()
+  for amount in span.first..=span.last {
+    var sides = List<Int>()
+    if amount > 0 and starts.has(Threshold { side: :from, amount }) {
+      sides.push(model_change_as(sample, amount - 1, amount))
+    }
+
+    is_shown_next = amount < span.last and starts.has(Threshold { side: :from, amount: amount + 1 })
+    if starts.has(Threshold { side: :over, amount }) and not is_shown_next {
+      sides.push(model_change_as(sample, amount + 1, amount))
+    }
+
+    closed = model_change(sample, amount)
+    open = sides.filter(change => change != closed)
+    if not open.is_empty() { found.push(Dots { amount, closed, open }) }
+  }
+
+  found
 }
 
 // The ranges from $0 through `limit`, by trying every cent.
