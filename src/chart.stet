@@ -67,8 +67,8 @@ const dash = [Spot { x: -10.0, y: 0.0 }, Spot { x: 10.0, y: 0.0 }]
 fn legend() -> List<(Html, Str)> {
   [
     (svg.polyline("run", dash), "Money left after childcare"),
-    (svg.circle("closed", origin, 3.25), "Kept at exactly this amount"),
-    (svg.circle("open", origin, 4.25), "The other side of the jump"),
+    (plot.closed_circle("closed", origin), "Kept at exactly this amount"),
+    (plot.open_circle("open", origin), "The other side of the jump"),
     (svg.polyline("former", dash), "The old line, behind the new"),
     (svg.rectangle("band", swatch), "Earning less would leave more"),
     (svg.polyline("best", dash), "The family's earlier best"),
@@ -80,8 +80,8 @@ fn legend() -> List<(Html, Str)> {
 fn change_legend() -> List<(Html, Str)> {
   [
     (svg.polyline("change", dash), "The change in payment"),
-    (svg.circle("change-closed", origin, 3.25), "At exactly this amount"),
-    (svg.circle("change-open", origin, 4.25), "Just to one side of it"),
+    (plot.closed_circle("change-closed", origin), "At exactly this amount"),
+    (plot.open_circle("change-open", origin), "Just to one side of it"),
     (band_symbol(:more), "The family pays more"),
     (band_symbol(:less), "The family pays less"),
   ]

@@ -22,8 +22,6 @@ pub fn Plot.draw(self, traced: Line, former: [Run]) -> Html {
   shading = @shading(bands, traced.runs)
   behind = former.map(run => svg.polyline("former", @spots(run)))
   runs = traced.runs.map(run => svg.polyline("run", @spots(run)))
-
-  // A closed dot is smaller and goes on top, so that both show even at a tiny jump.
   open = traced.jumps.map(jump => @open_dot(jump))
   closed = traced.jumps.map(jump => @closed_dot(jump))
   "<g class='plot'>\n{shading}{@grid()}{behind}{runs}{open}{closed}{band_numbers(bands)}</g>\n"
@@ -32,11 +30,11 @@ pub fn Plot.draw(self, traced: Line, former: [Run]) -> Html {
 fn Plot.open_dot(self, jump: Jump) -> Html {
   amount = jump.tier.start.amount
   hint = "{wording.rule(jump)}: the line stops short of {exact(jump.open())}"
-  svg.hinted(hint, svg.circle("open", @spot(amount, jump.open()), 4.25))
+  svg.hinted(hint, open_circle("open", @spot(amount, jump.open())))
 }
 
 fn Plot.closed_dot(self, jump: Jump) -> Html {
   amount = jump.tier.start.amount
   hint = "{wording.rule(jump)}: earning exactly that leaves {exact(jump.closed())}"
-  svg.hinted(hint, svg.circle("closed", @spot(amount, jump.closed()), 3.25))
+  svg.hinted(hint, closed_circle("closed", @spot(amount, jump.closed())))
 }

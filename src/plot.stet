@@ -68,3 +68,9 @@ fn Plot.grid(self) -> Html {
   parts.push(svg.segment("rule", @spot(@across.low, @up.low), @spot(@across.high, @up.low)))
   Html.join(parts)
 }
+
+// A jump's two dots, in either plot or its legend. The closed one is smaller and is drawn on top,
+// so that both show even at a tiny jump.
+pub fn closed_circle(class: Str, center: Spot) -> Html { svg.circle(class, center, 3.25) }
+
+pub fn open_circle(class: Str, center: Spot) -> Html { svg.circle(class, center, 4.25) }
