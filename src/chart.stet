@@ -2,11 +2,12 @@
 // the change between them underneath if it's asked for.
 import markup
 import ./change_line { ChangeLine }
-import ./changes { Pays }
+import ./changes { Change, Pays }
 import ./line { Line, Run }
 import ./money { exact }
 import ./plan { Plan, Sample }
 import ./plot { Heights, Plot }
+import ./statement { Period }
 import ./svg { Frame, Spot }
 import ./wording
 
@@ -17,16 +18,15 @@ const margin = 48.0
 const gutter = 48.0
 const column_width = 568.0
 const full_width = 2.0 * column_width + gutter
-const plot_height = 400.0
-const change_plot_height = 300.0
+const finding_size = 13.0  // of the letters under a plot
 
 // A column that's filled from the top down. `y` is how far it has got.
 type Column { left: F64, width: F64, y: F64, parts: List<Html> = [] }
 
-// Adds a line of text, in smaller letters if it wouldn't fit.
-fn Column.write(edit self, class: Str, size: F64, words: Str) {
+// Adds a line of text. If it may shrink, it gets smaller letters where it wouldn't fit.
+fn Column.write(edit self, class: Str, size: F64, words: Str, may_shrink: Bool = true) {
   @y += size * 1.5
-  fitted = min(size, @width / svg.text_width(words, 1.0))
+  fitted = if may_shrink { min(size, @width / svg.text_width(words, 1.0)) } else { size }
   @parts.push(svg.text(class, @left, @y, words, fitted))
 }
 
@@ -120,67 +120,91 @@ fn Column.add_sample(edit self, shown: Plan, sample: Sample) {
 
   var left = Column { left: @left, width: column_width, y: @y + 12.0 }
   left.write("bold", 16.0, wording.old_label(shown))
-  left.add_plot(shown, heights, old_line, [])
+  left.add_line_plot(shown, heights, old_line, [])
   left.add_findings(old_line)
 
   var right = Column { left: @left + column_width + gutter, width: column_width, y: @y + 12.0 }
   right.write("bold", 16.0, wording.new_label(shown))
-  right.add_plot(shown, heights, new_line, old_line.runs)
+  right.add_line_plot(shown, heights, new_line, old_line.runs)
   right.add_findings(new_line)
 
   @y = max(left.y, right.y)
   @parts.append(left.parts + right.parts)
 }
 
-fn Column.add_plot(edit self, shown: Plan, heights: Heights, traced: Line, former: [Run]) {
-  period = shown.period.name
-  @write("quiet", 12.0, "Money left after childcare, per {period}")
-  room = Frame { left: @left, top: @y + 24.0, width: @width, height: plot_height }
-  @parts.push(Plot(room, shown.span, heights).draw(traced, former))
-  @y = room.bottom() + 38.0
-  @parts.push(svg.text("quiet end", room.right(), @y, "Earnings per {period}"))
-}
-
 fn Column.add_changes(edit self, shown: Plan, sample: Sample) {
-  period = shown.period.name
-  ranges = changes.find(sample)
-  traced = ChangeLine(sample, shown.span)
-
   @y += 20.0
   @write("bold", 16.0, wording.changes_label)
   @add_legend(change_legend(), per_row: 5)
   @y += 8.0
-  @write("quiet", 12.0, "New payment less old, per {period}")
 
+  ranges = changes.find(sample)
+  @add_change_plot(shown, ChangeLine(sample, shown.span), ranges)
+  @add_change_findings(ranges)
+}
+
+// A plot's height, and the space that's left clear above it and to its right.
+data PlotSize { height: F64, above: F64, right: F64 = 0.0 }
+
+// Adds a plot with a caption for each axis. `draw_in` draws it in the room between them.
+fn Column.add_plot(
+  edit self,
+  caption: Str,
+  period: Period,
+  size: PlotSize,
+  draw_in: fn(Frame) -> Html,
+) {
+  @write("quiet", 12.0, "{caption}, per {period.name}")
+  room = Frame {
+    left: @left,
+    top: @y + size.above,
+    width: @width - size.right,
+    height: size.height,
+  }
+
+  @parts.push(draw_in(room))
+  @y = room.bottom() + 38.0
+  @parts.push(svg.text("quiet end", room.right(), @y, "Earnings per {period.name}"))
+}
+
+fn Column.add_line_plot(edit self, shown: Plan, heights: Heights, traced: Line, former: [Run]) {
+  size = PlotSize { height: 400.0, above: 24.0 }
+  @add_plot("Money left after childcare", shown.period, size, room => {
+    Plot(room, shown.span, heights).draw(traced, former)
+  })
+}
+
+fn Column.add_change_plot(edit self, shown: Plan, traced: ChangeLine, ranges: [Change]) {
   // The last label may be centered on the plot's right edge, and be too long for the page's margin.
   overhang = max(svg.text_width(exact(shown.span.last), 12.0) / 2.0 - margin, 0.0)
-  room = Frame { left: @left, top: @y + 14.0, width: @width - overhang, height: change_plot_height }
-  @parts.push(Plot(room, shown.span, Heights.covering_change(traced)).draw_change(traced, ranges))
-  @y = room.bottom() + 38.0
-  @parts.push(svg.text("quiet end", room.right(), @y, "Earnings per {period}"))
-
-  if ranges.is_empty() {
-    @write("bold", 13.0, wording.no_changes)
-  } else {
-    @add_table("bold", wording.change_table(ranges))
-  }
+  size = PlotSize { height: 300.0, above: 14.0, right: overhang }
+  @add_plot("New payment less old", shown.period, size, room => {
+    Plot(room, shown.span, Heights.covering_change(traced)).draw_change(traced, ranges)
+  })
 }
 
 // No picture is fine enough to show a cent, so the exact amounts go under each plot.
 fn Column.add_findings(edit self, traced: Line) {
   if traced.losses.is_empty() {
-    @write("bold", 13.0, wording.no_losses)
+    @write("bold", finding_size, wording.no_losses)
   } else {
     @add_table("warning bold", wording.loss_table(traced.losses))
   }
 
   // Unlike a name, a warning never shrinks. Its longest form fits, though `text_width` guesses not.
   for warning in wording.warnings(traced) {
-    @y += 19.5
-    @parts.push(svg.text("warning bold", @left, @y, warning, 13.0))
+    @write("warning bold", finding_size, warning, may_shrink: false)
   }
 
   if not traced.jumps.is_empty() { @add_table("plain", wording.jump_table(traced.jumps)) }
+}
+
+fn Column.add_change_findings(edit self, ranges: [Change]) {
+  if ranges.is_empty() {
+    @write("bold", finding_size, wording.no_changes)
+  } else {
+    @add_table("bold", wording.change_table(ranges))
+  }
 }
 
 // The first row has the headings. The first column has class `key_class`, and the rest are amounts.
@@ -190,7 +214,7 @@ fn Column.add_table(edit self, key_class: Str, rows: [List<Text>]) {
   })
 
   total = widths.sum()
-  size = min(13.0, @width / total)
+  size = min(finding_size, @width / total)
 
   @y += 10.0
   for index, row in rows {
