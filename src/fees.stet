@@ -19,10 +19,10 @@ pub fn Threshold.first_cent(self) -> Int {
 // A copayment is the sum of these four parts.
 pub data Copay { flat: Cents = 0, per_child: Cents = 0, of_income: Rate = 0, of_price: Rate = 0 }
 
-pub type Charge = copay(Copay) | cutoff
+pub type TierKind = copay(Copay) | cutoff
 
 // An income bracket, or the cutoff. It lasts until the next tier starts.
-pub data Tier { start: Threshold, charge: Charge }
+pub data Tier { start: Threshold, kind: TierKind }
 
 // The subsidy shrinks by `rate` of the income that's over `start`, and up to `end` if there is one.
 pub data Reduction { rate: Rate, start: Cents, end: Cents? = none }

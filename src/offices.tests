@@ -1,7 +1,7 @@
 // Makes up rules files, written as staff might, along with the Plan that each one means.
 import random { Rng }
 import unicode
-import ./fees { Budget, Charge, Copay, Household, Reduction, Rules, Side, Threshold, Tier }
+import ./fees { Budget, TierKind, Copay, Household, Reduction, Rules, Side, Threshold, Tier }
 import ./line { Span }
 import ./plan { Plan, Sample }
 import ./statement { Period }
@@ -159,11 +159,11 @@ fn Writer.rules(edit self) -> (List<Text>, Rules) {
     place = "{if side == :over { "over" } else { "from" }} {@amount(amount)}"
     if index == count - 1 and @rng.chance(0.6) {
       lines.push("cutoff {place}")
-      tiers.push(Tier { start, charge: :cutoff })
+      tiers.push(Tier { start, kind: :cutoff })
     } else {
       (words, copay) = @copay()
       lines.push("bracket {place} copay {words}")
-      tiers.push(Tier { start, charge: :copay(copay) })
+      tiers.push(Tier { start, kind: :copay(copay) })
     }
 
     first_cent = max(first_cent, @scale.base) + 1 + @step(3)

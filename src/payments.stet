@@ -1,4 +1,7 @@
 // What a household pays, and what it keeps, at any level of earnings.
+//
+// The charge is what a tier's rules add up to. The fee is the charge, brought up to any minimum.
+// The payment is the fee, held to the price of care and then rounded to a cent.
 part of fees
 
 // Returns the position of the tier that these earnings are in.
@@ -15,13 +18,13 @@ fn Reduction.counted(self, earnings: Cents) -> Int {
   max(min(earnings, @end else earnings) - @start, 0)
 }
 
-// What a tier's rules add up to, in millionths of a cent. It may be more than the price of care.
+// In millionths of a cent. It may be more than the price of care.
 fn Budget.exact_charge(self, tier: Size, earnings: Cents) -> i128 {
   require tier < @rules.tiers.size
-  claim result == owed(self, @rules.tiers[tier].charge, earnings) and result >= 0
+  claim result == owed(self, @rules.tiers[tier].kind, earnings) and result >= 0
 
   price = i128(@household.price)
-  :copay(copay) = @rules.tiers[tier].charge else return price * whole
+  :copay(copay) = @rules.tiers[tier].kind else return price * whole
 
   fixed =
     (copay.flat + i128(copay.per_child) * @household.children) * whole + price * copay.of_price
@@ -29,8 +32,7 @@ fn Budget.exact_charge(self, tier: Size, earnings: Cents) -> i128 {
   fixed + i128(copay.of_income) * earnings + reduced
 }
 
-// The charge, brought up to the minimum and then held to the price of care. So a household whose
-// care costs less than the minimum pays only the price.
+// The price comes last, so a household whose care costs less than the minimum pays only the price.
 fn Budget.exact_payment_in(self, tier: Size, earnings: Cents) -> Int {
   require tier < @rules.tiers.size
 
@@ -42,7 +44,7 @@ fn Budget.exact_payment_in(self, tier: Size, earnings: Cents) -> Int {
 // rounding alone can't make a cliff.
 pub fn Budget.kept_in(self, tier: Size, earnings: Cents) -> Int {
   require tier < @rules.tiers.size
-  claim result == left_under(self, @rules.tiers[tier].charge, earnings)
+  claim result == left_under(self, @rules.tiers[tier].kind, earnings)
 
   earnings - (@exact_payment_in(tier, earnings) + whole / 2) / whole
 }

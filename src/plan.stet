@@ -155,7 +155,7 @@ fn why_not_next(tiers: [Tier], tier: Tier) -> Text? {
     return if first_cent == 0 { none } else { `the first bracket has to be "from $0"` }
   }
 
-  if previous.charge == :cutoff { return "no bracket or cutoff can follow a cutoff" }
+  if previous.kind == :cutoff { return "no bracket or cutoff can follow a cutoff" }
   if first_cent > previous.start.first_cent() { return none }
   "this has to start above the bracket before it, whose first cent is {money.exact(previous.start.first_cent())}"
 }

@@ -6,7 +6,7 @@ import ./plan { Sample }
 pub fn percent(n: Int) -> Rate { n * 10_000 }
 
 pub fn bracket(side: Side, amount: Cents, take copay: Copay) -> Tier {
-  Tier { start: Threshold { side, amount }, charge: :copay(copay) }
+  Tier { start: Threshold { side, amount }, kind: :copay(copay) }
 }
 
 pub fn flat(side: Side, amount: Cents, copay: Cents) -> Tier {
@@ -14,7 +14,7 @@ pub fn flat(side: Side, amount: Cents, copay: Cents) -> Tier {
 }
 
 pub fn cutoff(side: Side, amount: Cents) -> Tier {
-  Tier { start: Threshold { side, amount }, charge: :cutoff }
+  Tier { start: Threshold { side, amount }, kind: :cutoff }
 }
 
 // A household of three, with two children in care.
@@ -72,11 +72,11 @@ pub fn Drawn.budget(self) -> Budget {
   var tiers: List<Tier> = [bracket(:from, 0, @first.copay())]
   for each in @brackets {
     start = next_threshold(tiers, each.gap, each.side)
-    tiers.push(Tier { start, charge: :copay(each.copay.copay()) })
+    tiers.push(Tier { start, kind: :copay(each.copay.copay()) })
   }
 
   if @cutoff is some((gap, side)) {
-    tiers.push(Tier { start: next_threshold(tiers, gap, side), charge: :cutoff })
+    tiers.push(Tier { start: next_threshold(tiers, gap, side), kind: :cutoff })
   }
 
   reductions = @reductions.map(each => Reduction {

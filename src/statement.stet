@@ -72,8 +72,8 @@ pub fn read(text: Str) -> Statement? {
     ["for", least, "to", most, "people"] => :sizes(sizes(count(least), count(most)))
     ["for", least, "or", "more", "people"] => :sizes(sizes(count(least), every_size.most))
     ["bracket", side, amount, "copay", _, ..] =>
-      :tier(Tier { start: threshold(side, amount), charge: :copay(copay(words[4..].join(" "))) })
-    ["cutoff", side, amount] => :tier(Tier { start: threshold(side, amount), charge: :cutoff })
+      :tier(Tier { start: threshold(side, amount), kind: :copay(copay(words[4..].join(" "))) })
+    ["cutoff", side, amount] => :tier(Tier { start: threshold(side, amount), kind: :cutoff })
     ["reduce", "by", share, "of", "income", "over", start] =>
       :reduction(reduction(rate(share), cents(start), none))
     ["reduce", "by", share, "of", "income", "over", start, "up", "to", end] =>

@@ -4,9 +4,9 @@ part of fees
 // How fast the exact charge grows just above these earnings, in millionths of a cent for each cent.
 fn Budget.rate_above(self, tier: Size, earnings: Cents) -> i128 {
   require tier < @rules.tiers.size
-  claim result == slope(self, @rules.tiers[tier].charge, earnings)
+  claim result == slope(self, @rules.tiers[tier].kind, earnings)
 
-  :copay(copay) = @rules.tiers[tier].charge else return 0
+  :copay(copay) = @rules.tiers[tier].kind else return 0
   copay.of_income + @rules.reductions.sum(reduction => i128(reduction.rate_above(earnings)))
 }
 
@@ -45,8 +45,8 @@ pub fn Budget.stretch_end(self, first: Cents, limit: Cents) -> Cents {
   if subsidy > 0 and rate > 0 { last = Int(min(i128(last), first + subsidy / rate)) }
 
   proof stays_in_tier(@rules, first, last)
-  proof stretch_is_steady(self, @rules.tiers[tier].charge, first, last)
-  proof stretch_is_straight(self, @rules.tiers[tier].charge, first, last)
-  proof stretch_grows_evenly(self, @rules.tiers[tier].charge, first, last)
+  proof stretch_is_steady(self, @rules.tiers[tier].kind, first, last)
+  proof stretch_is_straight(self, @rules.tiers[tier].kind, first, last)
+  proof stretch_grows_evenly(self, @rules.tiers[tier].kind, first, last)
   last
 }

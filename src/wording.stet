@@ -111,7 +111,7 @@ pub fn signed(change: Int) -> Text {
 
 // The rule that makes a jump, as in "Cutoff over $3,000.00".
 pub fn rule(jump: Jump) -> Text {
-  kind = match jump.tier.charge {
+  kind = match jump.tier.kind {
     :copay(_) => "Bracket"
     :cutoff => "Cutoff"
   }

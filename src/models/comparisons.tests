@@ -1,16 +1,16 @@
 // A slow model of how a household's two payments compare. It calls none of the program's code.
 import ../change_line { Dots }
 import ../changes { Change, Pays }
-import ../fees { Budget, Charge, Threshold }
+import ../fees { Budget, TierKind, Threshold }
 import ../line { Span }
 import ../offices { dollars }
 import ../plan { Sample }
-import ./payments { model_charge, model_kept, model_kept_under }
+import ./payments { model_fee, model_kept, model_kept_under }
 
 pub const most = 999_999_999_99
 
 fn held_to_price(budget: Budget, earnings: Int) -> Int {
-  min(model_charge(budget, earnings), budget.household.price * 1_000_000)
+  min(model_fee(budget, earnings), budget.household.price * 1_000_000)
 }
 
 // New less old before rounding, in millionths of a cent.
@@ -30,16 +30,16 @@ pub fn model_change(sample: Sample, earnings: Int) -> Int {
 
 // What the change would be at `earnings`, if the brackets that apply at `like` applied there.
 pub fn model_change_as(sample: Sample, like: Int, earnings: Int) -> Int {
-  model_kept_under(sample.under_old, charge_at(sample.under_old, like), earnings)
-    - model_kept_under(sample.under_new, charge_at(sample.under_new, like), earnings)
+  model_kept_under(sample.under_old, kind_at(sample.under_old, like), earnings)
+    - model_kept_under(sample.under_new, kind_at(sample.under_new, like), earnings)
 }
 
-fn charge_at(budget: Budget, earnings: Int) -> Charge {
+fn kind_at(budget: Budget, earnings: Int) -> TierKind {
   reached = budget.rules.tiers.last_where(tier => {
     tier.start.amount < earnings or tier.start == Threshold { side: :from, amount: earnings }
   }) else panic("the first tier is from $0")
 
-  reached.charge
+  reached.kind
 }
 
 // The dots in the plot of the change, by trying both sides of every cent on the chart.

@@ -31,7 +31,7 @@ pub fn model_drop_before(budget: Budget, start: Int) -> Int? {
   var calm = start
   for tier in budget.rules.tiers[1..] { calm = min(calm, max(tier.start.amount - 1, 0)) }
   for each in budget.rules.reductions { calm = min(calm, each.start) }
-  if budget.rules.tiers[0].charge is :copay(copay) and copay.of_income > 1_000_000 { calm = 0 }
+  if budget.rules.tiers[0].kind is :copay(copay) and copay.of_income > 1_000_000 { calm = 0 }
 
   var best = model_kept(budget, calm), begun: Int? = none
   for earnings in calm..=start {
@@ -91,10 +91,10 @@ fn jump_rows(budget: Budget, span: Span) -> List<Row> {
   tiers = budget.rules.tiers
   for i in 1..tiers.size {
     at = tiers[i].start.amount
-    below = model_kept_under(budget, tiers[i - 1].charge, at)
-    above = model_kept_under(budget, tiers[i].charge, at)
+    below = model_kept_under(budget, tiers[i - 1].kind, at)
+    above = model_kept_under(budget, tiers[i].kind, at)
     if at < span.first or at > span.last or below == above { continue }
-    kind = if tiers[i].charge == :cutoff { "Cutoff" } else { "Bracket" }
+    kind = if tiers[i].kind == :cutoff { "Cutoff" } else { "Bracket" }
     side = if tiers[i].start.side == :over { "over" } else { "from" }
     closed = model_kept(budget, at)
     rows.push([

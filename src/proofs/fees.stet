@@ -10,8 +10,8 @@ spec fn reduction_slope(reduction: Reduction, earnings: Int) -> Int {
   if earnings < reduction.start or has_ended { 0 } else { reduction.rate }
 }
 
-spec fn slope(budget: Budget, charge: Charge, earnings: Int) -> Int {
-  :copay(copay) = charge else return 0
+spec fn slope(budget: Budget, kind: TierKind, earnings: Int) -> Int {
+  :copay(copay) = kind else return 0
   copay.of_income + budget.rules.reductions.sum(reduction => reduction_slope(reduction, earnings))
 }
 
@@ -38,58 +38,56 @@ proof fn reductions_are_straight(reductions: [Reduction], first: Int, earnings: 
   }
 }
 
-proof fn charge_is_straight(budget: Budget, charge: Charge, first: Int, earnings: Int) {
+proof fn charge_is_straight(budget: Budget, kind: TierKind, first: Int, earnings: Int) {
   require first <= earnings
   require every reduction in budget.rules.reductions { has_no_bend(reduction, first, earnings) }
-  claim owed(budget, charge, earnings)
-    == owed(budget, charge, first) + slope(budget, charge, first) * (earnings - first)
+  claim owed(budget, kind, earnings)
+    == owed(budget, kind, first) + slope(budget, kind, first) * (earnings - first)
 
   reductions_are_straight(budget.rules.reductions, first, earnings)
 }
 
 // The charge has reached the minimum, but not the price, so the payment grows along with it.
-spec fn pays_the_charge(budget: Budget, charge: Charge, first: Int) -> Bool {
-  budget.rules.minimum * 1_000_000
-    <= owed(budget, charge, first)
-    < budget.household.price * 1_000_000
+spec fn pays_the_charge(budget: Budget, kind: TierKind, first: Int) -> Bool {
+  budget.rules.minimum * 1_000_000 <= owed(budget, kind, first) < budget.household.price * 1_000_000
 }
 
 // The payment outruns a raise just when it grows, at a rate that's over 100%.
-spec fn is_falling(budget: Budget, charge: Charge, first: Int) -> Bool {
-  pays_the_charge(budget, charge, first) and slope(budget, charge, first) > 1_000_000
+spec fn is_falling(budget: Budget, kind: TierKind, first: Int) -> Bool {
+  pays_the_charge(budget, kind, first) and slope(budget, kind, first) > 1_000_000
 }
 
 // Along the stretch, the charge crosses neither the minimum fee nor the price of care.
-spec fn keeps_to_one_side(budget: Budget, charge: Charge, first: Int, last: Int) -> Bool {
-  top_up = budget.rules.minimum * 1_000_000 - owed(budget, charge, first)
-  subsidy = budget.household.price * 1_000_000 - owed(budget, charge, first)
-  rise = slope(budget, charge, first) * (last - first)
+spec fn keeps_to_one_side(budget: Budget, kind: TierKind, first: Int, last: Int) -> Bool {
+  top_up = budget.rules.minimum * 1_000_000 - owed(budget, kind, first)
+  subsidy = budget.household.price * 1_000_000 - owed(budget, kind, first)
+  rise = slope(budget, kind, first) * (last - first)
   (top_up <= 0 or rise <= top_up) and (subsidy <= 0 or rise <= subsidy)
 }
 
-proof fn compare_two(budget: Budget, charge: Charge, first: Int, last: Int, low: Int, high: Int) {
+proof fn compare_two(budget: Budget, kind: TierKind, first: Int, last: Int, low: Int, high: Int) {
   require 0 <= first <= low <= high <= last
   require every reduction in budget.rules.reductions { has_no_bend(reduction, first, last) }
-  require keeps_to_one_side(budget, charge, first, last)
-  claim if is_falling(budget, charge, first) {
-    left_under(budget, charge, low) >= left_under(budget, charge, high)
+  require keeps_to_one_side(budget, kind, first, last)
+  claim if is_falling(budget, kind, first) {
+    left_under(budget, kind, low) >= left_under(budget, kind, high)
   } else {
-    left_under(budget, charge, low) <= left_under(budget, charge, high)
+    left_under(budget, kind, low) <= left_under(budget, kind, high)
   }
 
-  charge_is_straight(budget, charge, first, low)
-  charge_is_straight(budget, charge, first, high)
+  charge_is_straight(budget, kind, first, low)
+  charge_is_straight(budget, kind, first, high)
 }
 
-proof fn stretch_is_steady(budget: Budget, charge: Charge, first: Int, last: Int) {
+proof fn stretch_is_steady(budget: Budget, kind: TierKind, first: Int, last: Int) {
   require 0 <= first <= last
   require every earnings in first..=last {
-    budget.rules.tiers[tier_of(budget.rules.tiers, earnings)].charge == charge
+    budget.rules.tiers[tier_of(budget.rules.tiers, earnings)].kind == kind
   }
 
   require every reduction in budget.rules.reductions { has_no_bend(reduction, first, last) }
-  require keeps_to_one_side(budget, charge, first, last)
-  claim if is_falling(budget, charge, first) {
+  require keeps_to_one_side(budget, kind, first, last)
+  claim if is_falling(budget, kind, first) {
     never_rises(budget, first, last)
   } else {
     never_falls(budget, first, last)
@@ -97,14 +95,14 @@ proof fn stretch_is_steady(budget: Budget, charge: Charge, first: Int, last: Int
 
   prove every low in first..=last {
     every high in low..=last {
-      if is_falling(budget, charge, first) {
+      if is_falling(budget, kind, first) {
         money_left(budget, low) >= money_left(budget, high)
       } else {
         money_left(budget, low) <= money_left(budget, high)
       }
     }
   } by {
-    compare_two(budget, charge, first, last, low, high)
+    compare_two(budget, kind, first, last, low, high)
   }
 }
 
@@ -136,23 +134,23 @@ proof fn rounding_stays_near(
   prove -500_000 * width < at_middle * width <= 500_000 * width
 }
 
-proof fn point_is_near(budget: Budget, charge: Charge, first: Int, earnings: Int, last: Int) {
+proof fn point_is_near(budget: Budget, kind: TierKind, first: Int, earnings: Int, last: Int) {
   require 0 <= first < earnings < last
   require every reduction in budget.rules.reductions { has_no_bend(reduction, first, last) }
-  require keeps_to_one_side(budget, charge, first, last)
+  require keeps_to_one_side(budget, kind, first, last)
 
-  spec start = left_under(budget, charge, first)
-  spec middle = left_under(budget, charge, earnings)
-  spec end = left_under(budget, charge, last)
+  spec start = left_under(budget, kind, first)
+  spec middle = left_under(budget, kind, earnings)
+  spec end = left_under(budget, kind, last)
   spec width = last - first
   claim -width < (middle - start) * width - (end - start) * (earnings - first) < width
 
-  charge_is_straight(budget, charge, first, earnings)
-  charge_is_straight(budget, charge, first, last)
-  exact = owed(budget, charge, first)
-  rate = slope(budget, charge, first)
+  charge_is_straight(budget, kind, first, earnings)
+  charge_is_straight(budget, kind, first, last)
+  exact = owed(budget, kind, first)
+  rate = slope(budget, kind, first)
   prove rate >= 0
-  if pays_the_charge(budget, charge, first) {
+  if pays_the_charge(budget, kind, first) {
     rounding_stays_near(
       exact,
       rate,
@@ -165,14 +163,14 @@ proof fn point_is_near(budget: Budget, charge: Charge, first: Int, earnings: Int
   }
 }
 
-proof fn stretch_is_straight(budget: Budget, charge: Charge, first: Int, last: Int) {
+proof fn stretch_is_straight(budget: Budget, kind: TierKind, first: Int, last: Int) {
   require 0 <= first <= last
   require every earnings in first..=last {
-    budget.rules.tiers[tier_of(budget.rules.tiers, earnings)].charge == charge
+    budget.rules.tiers[tier_of(budget.rules.tiers, earnings)].kind == kind
   }
 
   require every reduction in budget.rules.reductions { has_no_bend(reduction, first, last) }
-  require keeps_to_one_side(budget, charge, first, last)
+  require keeps_to_one_side(budget, kind, first, last)
 
   spec start = money_left(budget, first)
   spec end = money_left(budget, last)
@@ -184,25 +182,25 @@ proof fn stretch_is_straight(budget: Budget, charge: Charge, first: Int, last: I
       < (money_left(budget, earnings) - start) * width - (end - start) * (earnings - first)
       < width
   } by {
-    point_is_near(budget, charge, first, earnings, last)
+    point_is_near(budget, kind, first, earnings, last)
   }
 }
 
-proof fn stretch_grows_evenly(budget: Budget, charge: Charge, first: Int, last: Int) {
+proof fn stretch_grows_evenly(budget: Budget, kind: TierKind, first: Int, last: Int) {
   require 0 <= first <= last
   require every earnings in first..=last {
-    budget.rules.tiers[tier_of(budget.rules.tiers, earnings)].charge == charge
+    budget.rules.tiers[tier_of(budget.rules.tiers, earnings)].kind == kind
   }
 
   require every reduction in budget.rules.reductions { has_no_bend(reduction, first, last) }
-  require keeps_to_one_side(budget, charge, first, last)
+  require keeps_to_one_side(budget, kind, first, last)
   claim grows_evenly(budget, first, last)
 
-  rate = slope(budget, charge, first)
-  step = if pays_the_charge(budget, charge, first) { rate } else { 0 }
+  rate = slope(budget, kind, first)
+  step = if pays_the_charge(budget, kind, first) { rate } else { 0 }
   prove every earnings in first..=last {
     unrounded(budget, earnings) == unrounded(budget, first) + step * (earnings - first)
   } by {
-    charge_is_straight(budget, charge, first, earnings)
+    charge_is_straight(budget, kind, first, earnings)
   }
 }

@@ -7,8 +7,8 @@ proof fn neighbors_join(budget: Budget, tier: Size, span: Span, left: Point, rig
   require left_edge(budget, tier, span) <= left.earnings
     and right.earnings <= right_edge(budget, tier, span)
   require has_no_corner(budget, left.earnings, right.earnings)
-  require left.kept == left_under(budget, budget.rules.tiers[tier].charge, left.earnings)
-  require right.kept == left_under(budget, budget.rules.tiers[tier].charge, right.earnings)
+  require left.kept == left_under(budget, budget.rules.tiers[tier].kind, left.earnings)
+  require right.kept == left_under(budget, budget.rules.tiers[tier].kind, right.earnings)
   claim joins(left, right, budget)
 
   if right.earnings > left.earnings + 1 { prove tier_of(budget.rules.tiers, left.earnings) == tier }

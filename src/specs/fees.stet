@@ -25,10 +25,10 @@ spec fn reduced_by(reduction: Reduction, earnings: Int) -> Int {
   reduction.rate * (earnings - reduction.start)
 }
 
-// Before any minimum, in millionths of a cent.
-spec fn owed(budget: Budget, charge: Charge, earnings: Int) -> Int {
+// The charge, before any minimum, in millionths of a cent.
+spec fn owed(budget: Budget, kind: TierKind, earnings: Int) -> Int {
   household = budget.household
-  :copay(copay) = charge else return household.price * 1_000_000
+  :copay(copay) = kind else return household.price * 1_000_000
   copay.flat * 1_000_000
     + copay.per_child * household.children * 1_000_000
     + copay.of_price * household.price
@@ -37,26 +37,26 @@ spec fn owed(budget: Budget, charge: Charge, earnings: Int) -> Int {
 }
 
 // The minimum takes the place of anything less.
-spec fn fee(budget: Budget, charge: Charge, earnings: Int) -> Int {
+spec fn fee(budget: Budget, kind: TierKind, earnings: Int) -> Int {
   least = budget.rules.minimum * 1_000_000
-  if owed(budget, charge, earnings) < least { least } else { owed(budget, charge, earnings) }
+  if owed(budget, kind, earnings) < least { least } else { owed(budget, kind, earnings) }
 }
 
-pub spec fn left_under(budget: Budget, charge: Charge, earnings: Int) -> Int {
-  earnings - min((fee(budget, charge, earnings) + 500_000) / 1_000_000, budget.household.price)
+pub spec fn left_under(budget: Budget, kind: TierKind, earnings: Int) -> Int {
+  earnings - min((fee(budget, kind, earnings) + 500_000) / 1_000_000, budget.household.price)
 }
 
 // The money that's left after childcare.
 pub spec fn money_left(budget: Budget, earnings: Int) -> Int {
   tiers = budget.rules.tiers
-  left_under(budget, tiers[tier_of(tiers, earnings)].charge, earnings)
+  left_under(budget, tiers[tier_of(tiers, earnings)].kind, earnings)
 }
 
 // The payment before rounding, held to the price of care. It's in millionths of a cent.
 pub spec fn unrounded(budget: Budget, earnings: Int) -> Int {
   tiers = budget.rules.tiers
-  charge = tiers[tier_of(tiers, earnings)].charge
-  min(fee(budget, charge, earnings), budget.household.price * 1_000_000)
+  kind = tiers[tier_of(tiers, earnings)].kind
+  min(fee(budget, kind, earnings), budget.household.price * 1_000_000)
 }
 
 // Before rounding, each cent of earnings from `first` to `last` adds the same to the payment.

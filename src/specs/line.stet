@@ -33,7 +33,7 @@ spec fn traces(run: Run, budget: Budget, tier: Size, span: Span) -> Bool {
     and points[points.size - 1].earnings == right_edge(budget, tier, span)
     and every point in points {
       left_edge(budget, tier, span) <= point.earnings <= right_edge(budget, tier, span)
-        and point.kept == left_under(budget, budget.rules.tiers[tier].charge, point.earnings)
+        and point.kept == left_under(budget, budget.rules.tiers[tier].kind, point.earnings)
     }
     and every i in 1..points.size { joins(points[i - 1], points[i], budget) }
 }
@@ -88,7 +88,7 @@ spec fn has_jump(budget: Budget, tier: Size, span: Span) -> Bool {
   if tier == 0 or tier >= tiers.size { return false }
   at = tiers[tier].start.amount
   span.first <= at <= span.last
-    and left_under(budget, tiers[tier - 1].charge, at) != left_under(budget, tiers[tier].charge, at)
+    and left_under(budget, tiers[tier - 1].kind, at) != left_under(budget, tiers[tier].kind, at)
 }
 
 // This is that tier's jump. Its closed dot is what's really kept, and its open dot is the other
@@ -98,8 +98,8 @@ spec fn marks(jump: Jump, budget: Budget, tier: Size, span: Span) -> Bool {
   tiers = budget.rules.tiers
   at = tiers[tier].start.amount
   jump.tier == tiers[tier]
-    and jump.before == left_under(budget, tiers[tier - 1].charge, at)
-    and jump.after == left_under(budget, tiers[tier].charge, at)
+    and jump.before == left_under(budget, tiers[tier - 1].kind, at)
+    and jump.after == left_under(budget, tiers[tier].kind, at)
     and jump.closed() == money_left(budget, at)
     and jump.open() == jump.before + jump.after - jump.closed()
 }
