@@ -30,7 +30,7 @@ pub fn ticks(low: Int, high: Int, steps: Int) -> List<Tick> {
   var found = List<Tick>()
   for multiple in low.ceil_div(step)..=high.floor_div(step) {
     cents = multiple * step
-    label = money.exact(cents)
+    label = money.in_dollars(cents)
     found.push(Tick { cents, label: if step >= 100 { label.trim_suffix(".00") } else { label } })
   }
 

@@ -15,12 +15,12 @@ pub fn Plot.draw_change(self, traced: ChangeLine, ranges: [Change]) -> Html {
   })
 
   open = traced.jumps.flat_map(dots => dots.open.map(change => {
-    hint = "At {exact(dots.amount)}, the line stops short of {wording.signed(change)}"
+    hint = "At {in_dollars(dots.amount)}, the line stops short of {wording.signed(change)}"
     svg.hinted(hint, open_circle("change-open", @spot(dots.amount, change)))
   }))
 
   closed = traced.jumps.map(dots => {
-    hint = "At exactly {exact(dots.amount)}, the change is {wording.signed(dots.closed)}"
+    hint = "At exactly {in_dollars(dots.amount)}, the change is {wording.signed(dots.closed)}"
     svg.hinted(hint, closed_circle("change-closed", @spot(dots.amount, dots.closed)))
   })
 

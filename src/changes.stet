@@ -22,7 +22,7 @@ pub data Change {
 
 // Returns the ranges at all earnings, in order.
 pub fn find(sample: Sample) -> List<Change> {
-  claim every range in result { is_exact(range, sample) }
+  claim every range in result { is_correct(range, sample) }
   claim every i in 1..result.size { result[i - 1].last < result[i].first }
   claim every earnings in 0..=999_999_999_99 {
     is_listed(result, earnings) or is_under_a_cent(sample, earnings)
@@ -50,7 +50,7 @@ pub fn find(sample: Sample) -> List<Change> {
 
   var found = List<Change>(), first: Cents = 0
   loop {
-    invariant every range in found { is_exact(range, sample) and range.last < first }
+    invariant every range in found { is_correct(range, sample) and range.last < first }
     invariant every earnings in 0..first {
       is_listed(found, earnings) or is_under_a_cent(sample, earnings)
     }
@@ -79,7 +79,7 @@ pub fn find(sample: Sample) -> List<Change> {
 fn gap(sample: Sample, earnings: Cents) -> Int {
   claim result == true_gap(sample, earnings)
 
-  sample.under_new.exact_payment(earnings) - sample.under_old.exact_payment(earnings)
+  sample.under_new.unrounded_payment(earnings) - sample.under_old.unrounded_payment(earnings)
 }
 
 // Returns none if the payments are less than a cent apart.

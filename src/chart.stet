@@ -4,7 +4,7 @@ import markup
 import ./change_line { ChangeLine }
 import ./changes { Change, Pays }
 import ./line { Line, Run }
-import ./money { exact }
+import ./money { in_dollars }
 import ./plan { Plan, Sample }
 import ./plot { Heights, Plot }
 import ./statement { Period }
@@ -176,7 +176,7 @@ fn Column.add_line_plot(edit self, shown: Plan, heights: Heights, traced: Line, 
 
 fn Column.add_change_plot(edit self, shown: Plan, traced: ChangeLine, ranges: [Change]) {
   // The last label may be centered on the plot's right edge, and be too long for the page's margin.
-  overhang = max(svg.text_width(exact(shown.span.last), 12.0) / 2.0 - margin, 0.0)
+  overhang = max(svg.text_width(in_dollars(shown.span.last), 12.0) / 2.0 - margin, 0.0)
   size = PlotSize { height: 300.0, above: 14.0, right: overhang }
   @add_plot("New payment less old", shown.period, size, room => {
     Plot(room, shown.span, Heights.covering_change(traced)).draw_change(traced, ranges)

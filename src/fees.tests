@@ -43,8 +43,8 @@ test "a minimum takes the place of a lower total, and isn't added or counted per
 
 test "a minimum is applied before rounding" {
   budget = budget_of(900_00, [bracket(:from, 0, Copay { of_income: percent(7) })], minimum: 50_00)
-  expect budget.exact_payment(714_28) == 50_00_000_000
-  expect budget.exact_payment(714_29) == 50_00_030_000
+  expect budget.unrounded_payment(714_28) == 50_00_000_000
+  expect budget.unrounded_payment(714_29) == 50_00_030_000
 }
 
 test "a minimum never makes a family pay more than the price, on either side of a cutoff" {

@@ -1,6 +1,6 @@
 // The line of money left after childcare, in exact cents and ready to draw or list.
 import ./fees { Budget, Rules, Tier, is_straight, left_under, money_left, never_falls, tier_of }
-import ./losses { Loss, beats_all_lower, is_exact, is_shaded }
+import ./losses { Loss, beats_all_lower, is_correct, is_shaded }
 import ./money { Cents, max_cents }
 
 part specs/line, proofs/line

@@ -29,12 +29,12 @@ pub fn Plot.draw(self, traced: Line, former: [Run]) -> Html {
 
 fn Plot.open_dot(self, jump: Jump) -> Html {
   amount = jump.tier.start.amount
-  hint = "{wording.rule(jump)}: the line stops short of {exact(jump.open())}"
+  hint = "{wording.rule(jump)}: the line stops short of {in_dollars(jump.open())}"
   svg.hinted(hint, open_circle("open", @spot(amount, jump.open())))
 }
 
 fn Plot.closed_dot(self, jump: Jump) -> Html {
   amount = jump.tier.start.amount
-  hint = "{wording.rule(jump)}: earning exactly that leaves {exact(jump.closed())}"
+  hint = "{wording.rule(jump)}: earning exactly that leaves {in_dollars(jump.closed())}"
   svg.hinted(hint, closed_circle("closed", @spot(amount, jump.closed())))
 }

@@ -21,7 +21,7 @@ pub fn Loss.regained_at(self) -> Int? {
 
 // All of the range leaves less than its best, which no lower earnings beat. It ends on the cent
 // before that best is regained, or else it's marked as running off at the limit.
-pub spec fn is_exact(loss: Loss, budget: Budget, limit: Int) -> Bool {
+pub spec fn is_correct(loss: Loss, budget: Budget, limit: Int) -> Bool {
   0 < loss.first <= loss.lowest_at <= loss.last <= limit
     and loss.best == money_left(budget, loss.first - 1)
     and loss.lowest == money_left(budget, loss.lowest_at)
@@ -43,7 +43,7 @@ pub spec fn beats_all_lower(budget: Budget, earnings: Int) -> Bool {
 
 // Returns the ranges between no earnings and `limit`, in order.
 pub fn find(budget: Budget, limit: Cents) -> List<Loss> {
-  claim every loss in result { is_exact(loss, budget, limit) }
+  claim every loss in result { is_correct(loss, budget, limit) }
   claim every i in 1..result.size { result[i - 1].last < result[i].first }
 
   // No raise costs a household money without a warning.
@@ -58,7 +58,7 @@ pub fn find(budget: Budget, limit: Cents) -> List<Loss> {
   loop {
     invariant best_at <= limit and beats_all_lower(budget, best_at)
     invariant never_falls(budget, 0, if found.is_empty() { best_at } else { found[0].first - 1 })
-    invariant every loss in found { is_exact(loss, budget, limit) and loss.last < best_at }
+    invariant every loss in found { is_correct(loss, budget, limit) and loss.last < best_at }
     invariant every earnings in 0..=best_at {
       is_shaded(found, earnings) or beats_all_lower(budget, earnings)
     }

@@ -49,7 +49,7 @@ fn is_digits(text: Str) -> Bool {
 }
 
 // Writes an amount with its cents, as in $1,500.00.
-pub fn exact(cents: Int) -> Text {
+pub fn in_dollars(cents: Int) -> Text {
   sign = if cents < 0 { "-" } else { "" }
   "{sign}${Dollars.units(cents.abs()).text().with_commas()}"
 }

@@ -21,11 +21,11 @@ test "percentages are read to four places" {
 }
 
 test "amounts are written with their cents" {
-  expect exact(0) == "$0.00"
-  expect exact(150_001) == "$1,500.01"
-  expect exact(-5) == "-$0.05"
+  expect in_dollars(0) == "$0.00"
+  expect in_dollars(150_001) == "$1,500.01"
+  expect in_dollars(-5) == "-$0.05"
 }
 
 test "an amount reads back as it was written" (cents: Cents) {
-  expect read_cents(exact(cents)) == cents
+  expect read_cents(in_dollars(cents)) == cents
 }

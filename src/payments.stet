@@ -19,7 +19,7 @@ fn Reduction.counted(self, earnings: Cents) -> Int {
 }
 
 // In millionths of a cent. It may be more than the price of care.
-fn Budget.exact_charge(self, tier: Size, earnings: Cents) -> i128 {
+fn Budget.unrounded_charge(self, tier: Size, earnings: Cents) -> i128 {
   require tier < @rules.tiers.size
   claim result == owed(self, @rules.tiers[tier].kind, earnings) and result >= 0
 
@@ -33,10 +33,10 @@ fn Budget.exact_charge(self, tier: Size, earnings: Cents) -> i128 {
 }
 
 // The price comes last, so a household whose care costs less than the minimum pays only the price.
-fn Budget.exact_payment_in(self, tier: Size, earnings: Cents) -> Int {
+fn Budget.unrounded_payment_in(self, tier: Size, earnings: Cents) -> Int {
   require tier < @rules.tiers.size
 
-  raised = max(@exact_charge(tier, earnings), i128(@rules.minimum) * whole)
+  raised = max(@unrounded_charge(tier, earnings), i128(@rules.minimum) * whole)
   Int(min(raised, i128(@household.price) * whole))
 }
 
@@ -46,7 +46,7 @@ pub fn Budget.kept_in(self, tier: Size, earnings: Cents) -> Int {
   require tier < @rules.tiers.size
   claim result == left_under(self, @rules.tiers[tier].kind, earnings)
 
-  earnings - (@exact_payment_in(tier, earnings) + whole / 2) / whole
+  earnings - (@unrounded_payment_in(tier, earnings) + whole / 2) / whole
 }
 
 // The money that's left after childcare. It's negative if care costs more than the household earns.
@@ -66,8 +66,8 @@ pub fn Budget.kept(self, earnings: Cents) -> Int {
 pub fn Budget.payment(self, earnings: Cents) -> Int { earnings - @kept(earnings) }
 
 // The payment before it's rounded, in millionths of a cent.
-pub fn Budget.exact_payment(self, earnings: Cents) -> Int {
+pub fn Budget.unrounded_payment(self, earnings: Cents) -> Int {
   claim result == unrounded(self, earnings)
 
-  @exact_payment_in(@rules.tier_at(earnings), earnings)
+  @unrounded_payment_in(@rules.tier_at(earnings), earnings)
 }

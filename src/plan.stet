@@ -157,7 +157,7 @@ fn why_not_next(tiers: [Tier], tier: Tier) -> Text? {
 
   if previous.kind == :cutoff { return "no bracket or cutoff can follow a cutoff" }
   if first_cent > previous.start.first_cent() { return none }
-  "this has to start above the bracket before it, whose first cent is {money.exact(previous.start.first_cent())}"
+  "this has to start above the bracket before it, whose first cent is {money.in_dollars(previous.start.first_cent())}"
 }
 
 fn household(name: Str, section: [Entry]) -> Household {

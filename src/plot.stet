@@ -5,7 +5,7 @@ import ./change_line { ChangeLine }
 import ./changes { Change, Pays }
 import ./line { Jump, Line, Run, Span }
 import ./losses { Loss }
-import ./money { exact }
+import ./money { in_dollars }
 import ./svg { Frame, Spot }
 import ./wording
 
@@ -55,7 +55,7 @@ fn Plot.grid(self) -> Html {
   }
 
   // Fewer than five steps might leave just one label, so very long ones get smaller letters.
-  label_width = svg.text_width(exact(@across.high), 12.0)
+  label_width = svg.text_width(in_dollars(@across.high), 12.0)
   steps = (@frame.width / label_width).to_int_clamped(5, 8)
   ticks = axis.ticks(@across.low, @across.high, steps)
   size = 12.0 * min(1.0, @frame.width / F64(steps) / widest_label(ticks))

@@ -1,7 +1,7 @@
 // Cuts earnings into stretches, so that a search can look at their ends and not at every cent.
 part of fees
 
-// How fast the exact charge grows just above these earnings, in millionths of a cent for each cent.
+// How fast the charge grows just above these earnings, in millionths of a cent for each cent.
 fn Budget.rate_above(self, tier: Size, earnings: Cents) -> i128 {
   require tier < @rules.tiers.size
   claim result == slope(self, @rules.tiers[tier].kind, earnings)
@@ -37,7 +37,7 @@ pub fn Budget.stretch_end(self, first: Cents, limit: Cents) -> Cents {
   }
 
   // The line also bends where the charge reaches the minimum fee, or the price of care.
-  charge = @exact_charge(tier, first)
+  charge = @unrounded_charge(tier, first)
   top_up = i128(@rules.minimum) * whole - charge
   subsidy = i128(@household.price) * whole - charge
   rate = @rate_above(tier, first)

@@ -3,7 +3,7 @@ import ./changes { Change }
 import ./fees { Household }
 import ./line { Jump, Line, Raise, Span }
 import ./losses { Loss }
-import ./money { exact, max_cents }
+import ./money { in_dollars, max_cents }
 import ./plan { Plan }
 import ./statement { Period }
 
@@ -20,7 +20,7 @@ pub fn warnings(traced: Line) -> List<Text> {
 }
 
 fn warning(side: Str, drop: Raise) -> Text {
-  "{side} this chart, a raise from {exact(drop.from)} to {exact(drop.to)} loses money."
+  "{side} this chart, a raise from {in_dollars(drop.from)} to {in_dollars(drop.to)} loses money."
 }
 
 pub fn old_label(shown: Plan) -> Text { "Old: {shown.old_name}" }
@@ -28,27 +28,27 @@ pub fn old_label(shown: Plan) -> Text { "Old: {shown.old_name}" }
 pub fn new_label(shown: Plan) -> Text { "New: {shown.new_name}" }
 
 pub fn scope(span: Span, period: Period) -> Text {
-  "Earnings from {exact(span.first)} to {exact(span.last)} a {period.name}"
+  "Earnings from {in_dollars(span.first)} to {in_dollars(span.last)} a {period.name}"
 }
 
 pub fn facts(household: Household, period: Period) -> Text {
   people = household.people.with_noun("person", "people")
   children = household.children.with_noun("child", "children")
-  "{people}, with {children} in care at a full price of {exact(household.price)} a {period.name}"
+  "{people}, with {children} in care at a full price of {in_dollars(household.price)} a {period.name}"
 }
 
 pub fn describe(loss: Loss) -> Text {
   end = match loss.regained_at() {
-    some(at) => "until {exact(at)}"
+    some(at) => "until {in_dollars(at)}"
     none => "to the end of the chart, and maybe more beyond it"
   }
 
-  "Up to {exact(loss.best - loss.lowest)} worse off, from {exact(loss.first)} {end}"
+  "Up to {in_dollars(loss.best - loss.lowest)} worse off, from {in_dollars(loss.first)} {end}"
 }
 
 pub fn describe_change(range: Change) -> Text {
-  end = if range.last == max_cents { "on" } else { "through {exact(range.last)}" }
-  "The family pays {range.pays.name} from {exact(range.first)} {end}"
+  end = if range.last == max_cents { "on" } else { "through {in_dollars(range.last)}" }
+  "The family pays {range.pays.name} from {in_dollars(range.first)} {end}"
 }
 
 // A row of headings, and then a row for each range.
@@ -57,17 +57,17 @@ pub fn loss_table(ranges: [Loss]) -> List<List<Text>> {
     ["Loss range", "Starts at", "Regained at", "Earlier best", "Worst loss", "Worst at"],
   ]
   for index, loss in ranges {
-    regained = if loss.regained_at() is some(at) { exact(at) } else { "off the chart" }
+    regained = if loss.regained_at() is some(at) { in_dollars(at) } else { "off the chart" }
 
     // The search stops at the chart's end, and a range that runs off may get worse after that.
-    worst = exact(loss.best - loss.lowest)
+    worst = in_dollars(loss.best - loss.lowest)
     rows.push([
       "{index + 1}",
-      exact(loss.first),
+      in_dollars(loss.first),
       regained,
-      exact(loss.best),
+      in_dollars(loss.best),
       if loss.runs_off { "at least {worst}" } else { worst },
-      exact(loss.lowest_at),
+      in_dollars(loss.lowest_at),
     ])
   }
 
@@ -79,7 +79,7 @@ pub fn jump_table(jumps: [Jump]) -> List<List<Text>> {
   var rows: List<List<Text>> = [["Jump", "Closed dot", "Open dot", "Change"]]
   for jump in jumps {
     change = signed(jump.after - jump.before)
-    rows.push([rule(jump), exact(jump.closed()), exact(jump.open()), change])
+    rows.push([rule(jump), in_dollars(jump.closed()), in_dollars(jump.open()), change])
   }
 
   rows
@@ -93,11 +93,11 @@ pub fn change_table(ranges: [Change]) -> List<List<Text>> {
   for range in ranges {
     rows.push([
       range.pays.name,
-      exact(range.first),
-      if range.last == max_cents { "no end" } else { exact(range.last) },
-      exact(range.largest_at),
-      exact(range.old_payment),
-      exact(range.new_payment),
+      in_dollars(range.first),
+      if range.last == max_cents { "no end" } else { in_dollars(range.last) },
+      in_dollars(range.largest_at),
+      in_dollars(range.old_payment),
+      in_dollars(range.new_payment),
       signed(range.new_payment - range.old_payment),
     ])
   }
@@ -106,7 +106,7 @@ pub fn change_table(ranges: [Change]) -> List<List<Text>> {
 }
 
 pub fn signed(change: Int) -> Text {
-  if change > 0 { "+{exact(change)}" } else { exact(change) }
+  if change > 0 { "+{in_dollars(change)}" } else { in_dollars(change) }
 }
 
 // The rule that makes a jump, as in "Cutoff over $3,000.00".
@@ -116,5 +116,5 @@ pub fn rule(jump: Jump) -> Text {
     :cutoff => "Cutoff"
   }
 
-  "{kind} {jump.tier.start.side.name} {exact(jump.tier.start.amount)}"
+  "{kind} {jump.tier.start.side.name} {in_dollars(jump.tier.start.amount)}"
 }

@@ -41,7 +41,7 @@ proof fn rounding_moves_little(sample: Sample, earnings: Int) {
 }
 
 proof fn ranges_survive_rounding(ranges: [Change], sample: Sample) {
-  require every range in ranges { is_exact(range, sample) }
+  require every range in ranges { is_correct(range, sample) }
   claim every range in ranges {
     every earnings in range.first..=range.last {
       really_pays(sample, range.pays, earnings)

@@ -128,7 +128,7 @@ proof fn rounding_stays_near(
   at_middle = middle * 1_000_000 - (charge + rate * near)
   at_end = end * 1_000_000 - (charge + rate * width)
 
-  // The exact charges cancel out, which leaves only what the rounding added to each.
+  // The unrounded charges cancel out, which leaves only what the rounding added to each.
   prove ((middle - start) * width - (end - start) * near) * 1_000_000
     == at_middle * width - at_start * (width - near) - at_end * near
   prove -500_000 * width < at_middle * width <= 500_000 * width
@@ -147,12 +147,12 @@ proof fn point_is_near(budget: Budget, kind: TierKind, first: Int, earnings: Int
 
   charge_is_straight(budget, kind, first, earnings)
   charge_is_straight(budget, kind, first, last)
-  exact = owed(budget, kind, first)
+  charge = owed(budget, kind, first)
   rate = slope(budget, kind, first)
   prove rate >= 0
   if pays_the_charge(budget, kind, first) {
     rounding_stays_near(
-      exact,
+      charge,
       rate,
       earnings - first,
       width,

@@ -44,7 +44,7 @@ spec fn is_widest(sample: Sample, at: Int, first: Int, last: Int) -> Bool {
 
 // All of the range is of its kind, and the cent on either side of it isn't. Its payments are the
 // real ones, where the gap is widest.
-spec fn is_exact(range: Change, sample: Sample) -> Bool {
+spec fn is_correct(range: Change, sample: Sample) -> Bool {
   range.first <= range.largest_at <= range.last
     and verdict(sample, range.first) == range.pays
     and are_alike(sample, range.first, range.last)

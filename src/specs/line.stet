@@ -124,11 +124,11 @@ spec fn are_the_jumps(jumps: [Jump], budget: Budget, span: Span) -> Bool {
     }
 }
 
-// The ranges are exact, in order, and at least partly on the chart. There, earnings are in one just
-// when earning less would leave more.
+// The ranges are correct, in order, and at least partly on the chart. There, earnings are in one
+// just when earning less would leave more.
 spec fn are_the_losses(ranges: [Loss], budget: Budget, span: Span) -> Bool {
   (every loss in ranges {
-    is_exact(loss, budget, span.last) and loss.last >= span.first
+    is_correct(loss, budget, span.last) and loss.last >= span.first
   })
     and every i in 1..ranges.size { ranges[i - 1].last < ranges[i].first }
     and every earnings in span.first..=span.last {

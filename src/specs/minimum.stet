@@ -14,11 +14,11 @@ pub proof fn minimum_raises_only_lower_fees(without: Budget, budget: Budget, ear
 
   spec minimum = budget.rules.minimum
   spec price = budget.household.price
-  claim if without.exact_payment(earnings) < minimum * 1_000_000 {
-    budget.exact_payment(earnings) == min(minimum, price) * 1_000_000
+  claim if without.unrounded_payment(earnings) < minimum * 1_000_000 {
+    budget.unrounded_payment(earnings) == min(minimum, price) * 1_000_000
       and budget.payment(earnings) == min(minimum, price)
   } else {
-    budget.exact_payment(earnings) == without.exact_payment(earnings)
+    budget.unrounded_payment(earnings) == without.unrounded_payment(earnings)
       and budget.payment(earnings) == without.payment(earnings)
   }
 }
