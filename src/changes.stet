@@ -4,7 +4,7 @@
 // schedules are close. Within a stretch of both schedules, the gap between them is a straight line.
 // So each search looks at the ends of those stretches, and bisects the one that holds its answer.
 import ./fees { grows_evenly, money_left, unrounded }
-import ./money { Cents, max_cents, whole }
+import ./money { Cents, max_cents, promised_limit, whole }
 import ./plan { Sample }
 
 part specs/changes, proofs/changes
@@ -24,7 +24,7 @@ pub data Change {
 pub fn find(sample: Sample) -> List<Change> {
   claim every range in result { is_correct(range, sample) }
   claim every i in 1..result.size { result[i - 1].last < result[i].first }
-  claim every earnings in 0..=999_999_999_99 {
+  claim every earnings in 0..=promised_limit {
     is_listed(result, earnings) or is_under_a_cent(sample, earnings)
   }
 
@@ -34,7 +34,7 @@ pub fn find(sample: Sample) -> List<Change> {
   }
 
   // And nobody else's payment changes by more than a cent.
-  claim every earnings in 0..=999_999_999_99 {
+  claim every earnings in 0..=promised_limit {
     is_listed(result, earnings) or -1 <= real_change(sample, earnings) <= 1
   }
 
@@ -105,7 +105,7 @@ fn shared_stretch_end(sample: Sample, first: Cents, limit: Cents) -> Cents {
 // Returns the last cent of the unbroken run of earnings that compare as `start` does.
 fn alike_until(sample: Sample, start: Cents) -> Cents {
   claim start <= result and are_alike(sample, start, result)
-  claim result == 999_999_999_99 or verdict(sample, result + 1) != verdict(sample, start)
+  claim result == promised_limit or verdict(sample, result + 1) != verdict(sample, start)
 
   pays = pays_at(sample, start)
   var first = start

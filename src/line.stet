@@ -1,7 +1,7 @@
 // The line of money left after childcare, in exact cents and ready to draw or list.
 import ./fees { Budget, Rules, Tier, is_straight, left_under, money_left, never_falls, tier_of }
 import ./losses { Loss, beats_all_lower, is_correct, is_shaded }
-import ./money { Cents, max_cents }
+import ./money { Cents, max_cents, promised_limit }
 
 part specs/line, proofs/line
 
@@ -63,7 +63,7 @@ pub fn Line.new(budget: Budget, span: Span) -> Line {
   claim if result.losses.is_empty()
       and result.drop_before_start is none
       and result.drop_past_end is none {
-    never_falls(budget, 0, 999_999_999_99)
+    never_falls(budget, 0, promised_limit)
   }
 
   // No jump can look like a slope.

@@ -3,7 +3,14 @@
 type Dollars = Decimal(2)
 type Percent = Decimal(4)
 
-pub const max_cents = 99_999_999_999
+// The largest amount that the code reads or searches to: $999,999,999.99.
+pub const max_cents = 999_999_999_99
+
+// The same amount, as README.md promises it. Only claims use this one. If they used `max_cents`,
+// lowering it by mistake would shrink the searches and the claims together, and still be proved.
+pub const promised_limit = 999_999_999_99
+
+claim max_cents == promised_limit
 
 // An amount in the rules. It's under a billion dollars, so that the arithmetic on it stays exact.
 pub type Cents = Int where 0 <= it <= max_cents

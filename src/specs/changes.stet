@@ -49,7 +49,7 @@ spec fn is_correct(range: Change, sample: Sample) -> Bool {
     and verdict(sample, range.first) == range.pays
     and are_alike(sample, range.first, range.last)
     and (range.first == 0 or verdict(sample, range.first - 1) != range.pays)
-    and (range.last == 999_999_999_99 or verdict(sample, range.last + 1) != range.pays)
+    and (range.last == promised_limit or verdict(sample, range.last + 1) != range.pays)
     and is_widest(sample, range.largest_at, range.first, range.last)
     and range.old_payment == range.largest_at - money_left(sample.under_old, range.largest_at)
     and range.new_payment == range.largest_at - money_left(sample.under_new, range.largest_at)

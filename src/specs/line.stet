@@ -163,10 +163,10 @@ spec fn is_the_drop_before(found: Raise?, budget: Budget, span: Span) -> Bool {
 // just when there isn't one, up to the most that a chart can show.
 spec fn is_the_drop_past(found: Raise?, budget: Budget, span: Span) -> Bool {
   match found {
-    some(raise) => span.last < raise.to <= 999_999_999_99
+    some(raise) => span.last < raise.to <= promised_limit
       and raise.from == raise.to - 1
       and is_drop(budget, raise.to)
       and every earnings in span.last + 1..raise.to { not is_drop(budget, earnings) }
-    none => every earnings in span.last + 1..=999_999_999_99 { not is_drop(budget, earnings) }
+    none => every earnings in span.last + 1..=promised_limit { not is_drop(budget, earnings) }
   }
 }
